@@ -1,0 +1,162 @@
+// The state of a show, and the three things that can happen in it: a roll, a move and a bank.
+// All of it is on the table for both clowns to see. It holds nothing about rolls to come.
+import ./balance { Feat, Move, Stance }
+import ./dice { Face, showing }
+import ./odds { DiceCount, max_dice }
+
+pub const wire_paces = 150
+
+pub table Clown | title: Str {
+  you           | "You"
+  bobo          | "Bobo"
+}
+
+pub fn Clown.rival(self) -> Clown {
+  match self {
+    :you => :bobo
+    :bobo => :you
+  }
+}
+
+// What a clown keeps from turn to turn.
+pub data Standing { banked: Size = 0, paces: Size = 0 }
+
+pub data Turn {
+  clown: Clown,
+  shaken_by: List<Face> = [],       // the dice that the rival left over
+  dice_left: DiceCount = max_dice,  // the size of the roll that's in hand, or else of the next
+  hand: List<Face> = [],            // dice that have been rolled, and are waiting for their jobs
+  lean: Size = 0,
+  unbanked: Size = 0,
+  passed: List<Face> = [],
+}
+
+pub type Game {
+  pub readonly opener: Clown,
+  pub readonly round: Size = 1,
+  pub readonly turn: Turn,
+  pub readonly is_over: Bool = false,
+  standings: [Standing; 2] = [Standing {}, Standing {}],
+}
+  // The clowns never walk through each other.
+  claim @standings[0].paces + @standings[1].paces <= wire_paces
+  // Nothing takes away applause that has been banked, or sends a clown back.
+  claim every method {
+    every clown: Clown {
+      @standing(clown).banked >= (old self).standing(clown).banked
+        and @standing(clown).paces >= (old self).standing(clown).paces
+    }
+  }
+
+// Deals the dice out over the rolls of a turn, biggest first, and returns each roll's wobble.
+pub fn deal(passed: [Face]) -> [Size; max_dice] {
+  // Every pip that's passed shakes just one roll.
+  claim result[0] + result[1] + result[2] + result[3] + result[4] == passed.sum()
+
+  var wobbles: [Size; max_dice] = [0; max_dice]
+  sorted = dice.biggest_first(passed)
+  for at, die in sorted {
+    invariant wobbles[0] + wobbles[1] + wobbles[2] + wobbles[3] + wobbles[4] == sorted[..at].sum()
+
+    wobbles[at % max_dice] += die
+  }
+
+  wobbles
+}
+
+// The wobble under this turn's roll of `count` dice.
+pub fn Turn.wobble(self, count: DiceCount) -> Size {
+  require count > 0
+
+  deal(@shaken_by)[max_dice - count]
+}
+
+pub fn Turn.stance(self) -> Stance {
+  require @dice_left > 0
+
+  Stance { lean: @lean, wobble: @wobble(@dice_left) }
+}
+
+pub fn Game.new(opener: Clown) -> Game { Game { opener, turn: Turn { clown: opener } } }
+
+pub fn Game.standing(self, clown: Clown) -> Standing { @standings[Int(clown)] }
+
+pub fn Game.gap(self) -> Size { wire_paces - @standings[0].paces - @standings[1].paces }
+
+// Once the clowns have met, the show ends with the round, so that both have as many turns.
+pub fn Game.is_last_turn(self) -> Bool { @gap() == 0 and @turn.clown != @opener }
+
+// Returns none for a tie.
+pub fn Game.leader(self) -> Clown? {
+  lead = @standing(:you).banked - @standing(:bobo).banked
+  if lead > 0 { :you } else if lead < 0 { :bobo } else { none }
+}
+
+pub type Landing = held | fell
+
+pub fn Game.roll(edit self, roll: [Face]) -> Landing {
+  require not @is_over, @turn.hand.is_empty(), 0 < roll.size == @turn.dice_left
+
+  claim (result == :fell) == (old @turn).stance().falls(roll)
+  claim @standings == old @standings
+
+  // The dice wait for their jobs. After a fall they go to the rival, and the unbanked applause goes
+  // to nobody.
+  claim @turn == match result {
+    :held => Turn { ..old @turn, hand: roll }
+    :fell => Turn { clown: (old @turn).clown.rival(), shaken_by: (old @turn).passed + roll }
+  }
+
+  if not @turn.stance().falls(roll) {
+    @turn.hand = roll
+    return :held
+  }
+
+  @turn.passed.extend(roll)
+  @end_turn()
+  :fell
+}
+
+pub fn Game.play(edit self, move: Move) -> Feat {
+  require not @turn.hand.is_empty(), @turn.dice_left > 0
+
+  // Each die in hand is assigned once or passed, and can't be used again.
+  claim if succeeds {
+    @turn.hand.is_empty() and every face: Int {
+      showing((old @turn).hand, face)
+        == move.assigns(face) + showing(@turn.passed, face) - showing((old @turn).passed, face)
+    }
+  }
+
+  claim if succeeds { @turn.unbanked == (old @turn).unbanked + result.applause }
+  claim every clown: Clown { @standing(clown).banked == (old self).standing(clown).banked }
+  claim if fails { identical(self, old self) }
+
+  feat = @turn.stance().attempt(@turn.hand, move)
+  paces = min(move.step, @gap())  // Clowns who have met step on the spot.
+  @standings[Int(@turn.clown)].paces += paces
+  @turn.hand.clear()
+  @turn.dice_left -= 1
+  @turn.lean = feat.lean
+  @turn.unbanked += feat.applause
+  @turn.passed.extend(feat.leftovers)
+  feat
+}
+
+pub fn Game.bank(edit self) {
+  require not @is_over, @turn.hand.is_empty(), @turn.dice_left < max_dice
+
+  claim @standing((old @turn).clown).banked
+    == (old self).standing((old @turn).clown).banked + (old @turn).unbanked
+  claim @standing(@turn.clown) == (old self).standing(@turn.clown)
+  claim @turn == Turn { clown: (old @turn).clown.rival(), shaken_by: (old @turn).passed }
+
+  @standings[Int(@turn.clown)].banked += @turn.unbanked
+  @end_turn()
+}
+
+fn Game.end_turn(edit self) {
+  if @is_last_turn() { @is_over = true } else if @turn.clown != @opener { @round += 1 }
+
+  @turn = Turn { clown: @turn.clown.rival(), shaken_by: @turn.passed }
+}
