@@ -33,6 +33,8 @@ pub fn without(dice: [Face], used: [Face]) -> List<Face>? {
 
 pub fn biggest_first(dice: [Face]) -> List<Face> { dice.sorted_by(die => -die) }
 
+pub fn spaced(numbers: [Int]) -> Text { numbers.map(number => "{number}").join(" ") }
+
 expect without([6, 3, 3, 1], [3, 6]) == [3, 1]
 expect without([6, 3], [3, 3]) is none
 expect biggest_first([2, 6, 2, 5]) == [6, 5, 2, 2]
