@@ -64,7 +64,7 @@ fn distinct_rolls(count: DiceCount) -> Map<List<Face>, Int> {
     var longer = Map<List<Face>, Int>()
     for roll, orders in rolls {
       for face in 1..=6 {
-        longer.get_or_insert(dice.biggest_first(roll + [face]), 0) += orders
+        longer.get_or_insert(dice.biggest_first(copy roll + [face]), 0) += orders
       }
     }
 

@@ -1,0 +1,145 @@
+// Runs a show: throws the dice, asks each clown what to do, and tells the player what happens.
+import ./balance { Feat, Move }
+import ./commands { Command }
+import ./dice { Face }
+import ./game { Clown, Game, Landing }
+import ./narration
+import ./odds { Chance, DiceCount }
+import ./picture
+import ./planner
+
+pub port Cup {
+  throw(count: DiceCount) -> List<Face>
+    guarded claim result.size == count
+}
+
+pub port Player {
+  tell(text: Str)
+
+  // Returns none when the input has ended.
+  listen() within forever -> line(Text) | ended
+}
+
+type Quit {}
+
+// Returns the player's next command that's for the game itself.
+fn next_command(reminder: Str) -> Command {
+  loop {
+    :line(line) = Player.listen() else fail Quit {}
+    command = commands.parse(line) catch mistake {
+      Player.tell("{mistake.message}\n{reminder}")
+      continue
+    }
+
+    match command {
+      :quit => fail Quit {}
+      :help => Player.tell("\n{narration.rules}\n\n{reminder}")
+      :assign(_) | :roll | :bank => return command
+    }
+  }
+}
+
+// Asks until the player gives a move that holds, and plays it.
+fn play_your_move(edit show: Game) -> (Move, Feat) {
+  reminder = narration.move_reminder(show.turn)
+  Player.tell(narration.ask_for_move)
+  loop {
+    :assign(move) = next_command(reminder) else {
+      Player.tell(reminder)
+      continue
+    }
+
+    feat = show.play(move) catch refusal {
+      Player.tell(narration.refused(show.turn, refusal))
+      continue
+    }
+
+    return (move, feat)
+  }
+}
+
+fn play_bobos_move(edit show: Game) -> (Move, Feat) {
+  move = planner.choose_move(show)
+  feat = show.play(move) catch _ { panic("the planner only chooses moves that hold") }
+  (move, feat)
+}
+
+fn assign_dice(edit show: Game) {
+  before = copy show
+  (move, feat) = match before.turn.clown {
+    :you => play_your_move(edit show)
+    :bobo => play_bobos_move(edit show)
+  }
+
+  Player.tell(narration.performed(before.turn, move, feat))
+  if before.turn.clown == :you { Player.tell(picture.standing(show)) }
+  if before.gap() > 0 and show.gap() == 0 {
+    Player.tell(narration.meeting)
+    if show.is_last_turn() { Player.tell(narration.last_turn(show)) }
+  }
+}
+
+fn you_choose_to_roll(show: Game, falling: Chance) -> Bool {
+  Player.tell(narration.ask_to_roll(show.turn, falling))
+  loop {
+    match next_command(narration.choice_reminder) {
+      :roll => return true
+      :bank => return false
+      else => Player.tell(narration.choice_reminder)
+    }
+  }
+}
+
+// The first roll of a turn isn't a choice, since there's nothing to lose by it.
+fn will_roll(show: Game) -> Bool {
+  turn = show.turn
+  if turn.dice_left == 0 { return false }
+
+  is_first = turn.dice_left == odds.max_dice
+  falling = odds.chance_of_falling(turn.stance(), turn.dice_left)
+  match turn.clown {
+    :you => is_first or you_choose_to_roll(show, falling)
+    :bobo => {
+      rolls = is_first or planner.should_roll(show)
+      Player.tell(narration.bobo_decides(turn, falling, rolls))
+      rolls
+    }
+  }
+}
+
+fn roll_dice(edit show: Game) -> Landing {
+  before = copy show
+  roll = dice.biggest_first(Cup.throw(show.turn.dice_left))
+  landing = show.roll(roll)
+  Player.tell(narration.rolled(before.turn, roll))
+  if landing == :fell {
+    Player.tell(picture.falling(before))
+    Player.tell(narration.fell(before.turn, roll))
+  }
+
+  landing
+}
+
+fn play_turn(edit show: Game) {
+  Player.tell(narration.turn_heading(show))
+  if show.is_last_turn() { Player.tell(narration.last_turn(show)) }
+
+  while will_roll(show) {
+    if roll_dice(edit show) == :fell { return }
+    assign_dice(edit show)
+  }
+
+  if show.turn.clown == :bobo { Player.tell(picture.standing(show)) }
+  Player.tell(narration.banked(show.turn))
+  show.bank()
+}
+
+pub fn perform(opener: Clown) {
+  Player.tell("ALMOST FALLING OFF\n\n{narration.rules}")
+  var show = Game.new(opener)
+  while not show.is_over {
+    play_turn(edit show) catch Quit(_) { break }
+  }
+
+  Player.tell(narration.ending(show))
+}
