@@ -92,6 +92,15 @@ fn you_choose_to_roll(show: Game, falling: Chance) -> Bool {
 
 // The first roll of a turn isn't a choice, since there's nothing to lose by it.
 fn will_roll(show: Game) -> Bool {
+  // The chance that's stated is the one for the roll that comes next.
+  claim before narration.bobo_decides(_, stated, _) {
+    stated == odds.chance_of_falling(show.turn.stance(), show.turn.dice_left)
+  }
+
+  claim before narration.ask_to_roll(_, stated) {
+    stated == odds.chance_of_falling(show.turn.stance(), show.turn.dice_left)
+  }
+
   turn = show.turn
   if turn.dice_left == 0 { return false }
 
@@ -108,6 +117,14 @@ fn will_roll(show: Game) -> Bool {
 }
 
 fn roll_dice(edit show: Game) -> Landing {
+  // The dice are thrown once, and those are the dice that count. Bobo decides nothing meanwhile.
+  claim Cup.throw.calls.size == 1 and Game.roll.calls.size == 1
+  claim before Game.roll(_, counted) {
+    last Cup.throw returned thrown and is_permutation(counted, thrown)
+  }
+
+  claim planner.should_roll never called and planner.choose_move never called
+
   before = copy show
   roll = dice.biggest_first(Cup.throw(show.turn.dice_left))
   landing = show.roll(roll)
@@ -135,6 +152,12 @@ fn play_turn(edit show: Game) {
 }
 
 pub fn perform(opener: Clown) {
+  // No roll exists until a clown has chosen to make it.
+  claim never uses Cup except [roll_dice]
+  claim before roll_dice(_) {
+    last will_roll returned true and roll_dice.calls.size < will_roll.calls.size
+  }
+
   Player.tell("ALMOST FALLING OFF\n\n{narration.rules}")
   var show = Game.new(opener)
   while not show.is_over {

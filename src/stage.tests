@@ -93,3 +93,12 @@ test "help asks again, and quit stops at once" {
   expect heard.count("Commands:") == 2
   expect heard.contains("> quit\n\n=== You climb down early | You 0, Bobo 0 ===")
 }
+
+test "Bobo does the same up to a roll, whatever that roll will be" {
+  first: List<Face> = [5, 4, 4, 3, 2]
+  lucky = transcript(:bobo, [first, [6, 6, 6, 6]], [])
+  unlucky = transcript(:bobo, [first, [1, 1, 1, 1]], [])
+  (until_lucky, some(_)) = lucky.cut_text("Bobo rolls [6 6 6 6]") else panic("Bobo banked")
+  (until_unlucky, some(_)) = unlucky.cut_text("Bobo rolls [1 1 1 1]") else panic("Bobo banked")
+  expect until_lucky == until_unlucky
+}
