@@ -7,6 +7,7 @@ import ./narration
 import ./odds { Chance, DiceCount }
 import ./picture
 import ./planner
+import ./review { Gamble }
 
 pub port Cup {
   throw(count: DiceCount) -> List<Face>
@@ -137,12 +138,18 @@ fn roll_dice(edit show: Game) -> Landing {
   landing
 }
 
-fn play_turn(edit show: Game) {
+fn play_turn(edit show: Game, edit gambles: List<Gamble>) {
   Player.tell(narration.turn_heading(show))
   if show.is_last_turn() { Player.tell(narration.last_turn(show)) }
 
   while will_roll(show) {
-    if roll_dice(edit show) == :fell { return }
+    before = copy show
+    landing = roll_dice(edit show)
+    if before.turn.clown == :you and review.gamble(before, landing) is some(taken) {
+      gambles.push(taken)
+    }
+
+    if landing == :fell { return }
     assign_dice(edit show)
   }
 
@@ -159,10 +166,11 @@ pub fn perform(opener: Clown) {
   }
 
   Player.tell("ALMOST FALLING OFF\n\n{narration.rules}")
-  var show = Game.new(opener)
+  var show = Game.new(opener), gambles = List<Gamble>()
   while not show.is_over {
-    play_turn(edit show) catch Quit(_) { break }
+    play_turn(edit show, edit gambles) catch Quit(_) { break }
   }
 
   Player.tell(narration.ending(show))
+  Player.tell(review.report(gambles))
 }

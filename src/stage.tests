@@ -102,3 +102,14 @@ test "Bobo does the same up to a roll, whatever that roll will be" {
   (until_unlucky, some(_)) = unlucky.cut_text("Bobo rolls [1 1 1 1]") else panic("Bobo banked")
   expect until_lucky == until_unlucky
 }
+
+test "the review has your gambles and not Bobo's, even if you leave early" {
+  heard = transcript(:you, [[6, 4, 3, 2, 1], [1, 1, 3, 1]], ["s6 l43 f1", "roll"])
+  expect heard.contains("""
+    You took 1 gamble, and lost 84 applause in 1 fall.
+
+    Your boldest gamble was also your worst:
+      In round 1 you risked 84 applause on 4 dice against a pull of 7.
+      Your chance of falling was 5/432 (about 1%). You fell.
+    """)
+}

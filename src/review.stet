@@ -1,0 +1,125 @@
+// The closing review of the player's gambles.
+import ./game { Game, Landing }
+import ./narration
+import ./odds { Chance }
+import ./planner
+
+// What a roll meant for the result of the show, from the worst kind of choice to the best. Only
+// the last turn has any but :applause.
+type Stakes = sure_win | sure_tie | applause | only_hope
+
+// A choice to roll again, with applause to lose and a chance of falling.
+pub data Gamble {
+  round: Size,
+  dice: odds.DiceCount,
+  pull: Size,
+  unbanked: Size,
+  falling: Chance,
+  stakes: Stakes,
+  gain_tenths: Int,  // what rolling gains over banking on average, in tenths of applause
+  landing: Landing,
+}
+
+fn stakes(show: Game) -> Stakes {
+  :beat(deficit) = planner.goal(show) else return :applause
+  unbanked = show.turn.unbanked
+  if deficit < 0 { return :applause }  // Even a fall wins.
+  if unbanked > deficit { return :sure_win }
+  if planner.should_roll(show) { return :only_hope }
+  if unbanked == deficit { :sure_tie } else { :applause }
+}
+
+// `show` is the game as it was before the roll. Returns none if the roll risked nothing.
+pub fn gamble(show: Game, landing: Landing) -> Gamble? {
+  turn = show.turn
+  falling = odds.chance_of_falling(turn.stance(), turn.dice_left)
+  if turn.unbanked == 0 or falling.numerator == 0 { return none }
+
+  gain = planner.gain_from_rolling(turn, :most_applause)
+  Gamble {
+    round: show.round,
+    dice: turn.dice_left,
+    pull: turn.stance().pull(),
+    unbanked: turn.unbanked,
+    falling,
+    stakes: stakes(show),
+    gain_tenths: (10.0 * gain).round().to_int() else panic("a turn's applause is small"),
+    landing,
+  }
+}
+
+// The gamble that was likeliest to end in a fall. Of equals, it's the one with most to lose.
+fn boldest(gambles: [Gamble]) -> Gamble {
+  require not gambles.is_empty()
+  claim gambles.has(result)
+  claim every other in gambles {
+    other.falling.numerator * result.falling.denominator
+      <= result.falling.numerator * other.falling.denominator
+  }
+
+  var best = gambles[0]
+  for other in gambles {
+    is_tied = not best.falling.is_above(other.falling)
+    if other.falling.is_above(best.falling) or (is_tied and other.unbanked > best.unbanked) {
+      best = other
+    }
+  }
+
+  best
+}
+
+// The worst choice, however the dice then landed.
+fn worst(gambles: [Gamble]) -> Gamble {
+  require not gambles.is_empty()
+  claim gambles.has(result)
+  claim every other in gambles {
+    Int(result.stakes) <= Int(other.stakes)
+      and if other.stakes == result.stakes { result.gain_tenths <= other.gain_tenths }
+  }
+
+  gambles.min_by(other => (Int(other.stakes), other.gain_tenths)) else panic("there is a gamble")
+}
+
+fn Gamble.verdict(self) -> Text {
+  amount = "{@gain_tenths.abs() / 10}.{@gain_tenths.abs() % 10} applause"
+  match @stakes {
+    :sure_win => "Banking would have won you the show!"
+    :sure_tie => "Banking would have tied the show, and the odds were against doing better."
+    :only_hope => "Banking couldn't have won the show, so you were right to try."
+    :applause if @gain_tenths < 0 => "On average, that roll does {amount} worse than banking."
+    :applause if @gain_tenths > 0 => "A sound bet: on average it does {amount} better than banking."
+    :applause => "On average, that roll does about as well as banking."
+  }
+}
+
+fn Gamble.story(self) -> Text {
+  outcome = match @landing {
+    :held => "You held on!"
+    :fell => "You fell."
+  }
+
+  "  In round {@round} you risked {@unbanked} applause on {narration.dice_count(@dice)}"
+    + " against a pull of {@pull}.\n"
+    + "  Your chance of falling was {narration.chance(@falling)}. {outcome}\n  {@verdict()}"
+}
+
+pub fn report(gambles: [Gamble]) -> Text {
+  if gambles.is_empty() {
+    return "You took no gambles. The safety inspector sends flowers."
+  }
+
+  falls = gambles.filter(taken => taken.landing == :fell)
+  losses = if falls.is_empty() {
+    "got away with it"
+  } else {
+    "lost {falls.sum(fall => fall.unbanked)} applause in {falls.size.with_noun("fall", "falls")}"
+  }
+
+  summary = "You took {gambles.size.with_noun("gamble", "gambles")}, and {losses}.\n\n"
+  (bold, bad) = (boldest(gambles), worst(gambles))
+  if bold == bad {
+    return summary + "Your boldest gamble was also your worst:\n{bold.story()}"
+  }
+
+  summary + "Your boldest gamble:\n{bold.story()}\n\nYour worst gamble:\n{bad.story()}"
+}

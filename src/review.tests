@@ -1,0 +1,85 @@
+import ./balance { Move }
+import ./dice { Face }
+
+const even_bet = Gamble {
+  round: 1,
+  dice: 1,
+  pull: 4,
+  unbanked: 20,
+  falling: Chance { numerator: 1, denominator: 2 },
+  stakes: :applause,
+  gain_tenths: 27,
+  landing: :held,
+}
+
+fn Game.perform(edit self, step: Face, lean: List<Face>) {
+  _ = @roll(List.filled(@turn.dice_left - lean.size - 1, 6) + [step] + lean)
+  _ = @play(Move { step, lean, flail: List.filled(@turn.dice_left - lean.size - 1, 6) })
+}
+
+// Returns your last turn, after some rolls that earned 6 each. Bobo leads by 6 for each `sixes`.
+fn last_turn(sixes: Face, rolls: Int) -> Game {
+  var show = Game.new(:bobo)
+  for _ in 0..24 {
+    show.perform(6, [])
+    show.bank()
+  }
+
+  show.perform(6, [sixes])
+  show.bank()
+  show.perform(1, [6])
+  for _ in 1..rolls { show.perform(1, []) }
+  show
+}
+
+test "a roll that risks nothing isn't a gamble" {
+  lean: List<Face> = each([], [4])
+  var show = Game.new(:you)
+  show.perform(6, lean)
+  expect gamble(show, :held) is none
+}
+
+test "a gamble is judged by what was known before the roll" {
+  var show = Game.new(:you)
+  show.perform(1, [4])
+  for _ in 0..3 { show.perform(1, []) }
+
+  // A 4, 5 or 6 earns 32, 20 or 24, and the rest lose 16. That's 28 in 6 rolls.
+  landing = each(Landing.all)
+  expect gamble(show, landing) == Gamble { ..even_bet, unbanked: 16, gain_tenths: 47, landing }
+}
+
+test "on the last turn, a gamble is judged by the result of the show" {
+  expect stakes(last_turn(1, rolls: 2)) == :sure_win
+  expect stakes(last_turn(4, rolls: 4)) == :sure_tie
+  expect stakes(last_turn(2, rolls: 2)) == :only_hope  // It's a tie, but the odds are good.
+  expect stakes(last_turn(6, rolls: 4)) == :only_hope
+}
+
+test "the boldest is the likeliest fall, and the worst is the worst choice" {
+  bold = Gamble { ..even_bet, round: 2, pull: 6, falling: Chance { numerator: 5, denominator: 6 } }
+  greedy = Gamble { ..even_bet, round: 3, unbanked: 200, gain_tenths: -873 }
+  unlucky = Gamble { ..even_bet, round: 4, landing: :fell }
+  expect report([even_bet, bold, greedy, unlucky]) == """
+    You took 4 gambles, and lost 20 applause in 1 fall.
+
+    Your boldest gamble:
+      In round 2 you risked 20 applause on 1 die against a pull of 6.
+      Your chance of falling was 5/6 (about 83%). You held on!
+      A sound bet: on average it does 2.7 applause better than banking.
+
+    Your worst gamble:
+      In round 3 you risked 200 applause on 1 die against a pull of 4.
+      Your chance of falling was 1/2 (about 50%). You held on!
+      On average, that roll does 87.3 applause worse than banking.
+    """
+
+  expect boldest([even_bet, greedy, unlucky]) == greedy
+  expect worst([greedy, Gamble { ..even_bet, stakes: :sure_win }]).stakes == :sure_win
+  expect worst([Gamble { ..greedy, stakes: :only_hope }, even_bet]) == even_bet
+}
+
+test "a show with one gamble, or none" {
+  expect report([even_bet]).contains("Your boldest gamble was also your worst:")
+  expect report([]).starts_with("You took no gambles.")
+}
