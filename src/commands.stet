@@ -2,7 +2,7 @@
 import ./balance { Move }
 import ./dice { Face }
 
-pub type Command = assign(Move) | roll | bank | help | quit
+pub type Command = assign(Move) | roll | bank | hint | help | quit
 
 pub table Mistake | message: Str {
   unknown         | "I didn't catch that."
@@ -54,6 +54,7 @@ pub fn parse(line: Str) -> Command {
     [] => fail Mistake.unknown
     ["r"] | ["roll"] => :roll
     ["b"] | ["bank"] => :bank
+    ["h"] | ["hint"] => :hint
     ["?"] | ["help"] | ["rules"] => :help
     ["q"] | ["quit"] => :quit
     else => :assign(parse_move(words))

@@ -7,6 +7,7 @@ test "a move can be long or short, in any order and any case" {
 test "the commands of one word" {
   expect parse(each("r", "roll", " Roll ")) == :roll
   expect parse(each("b", "bank")) == :bank
+  expect parse(each("h", "hint")) == :hint
   expect parse(each("?", "help", "rules")) == :help
   expect parse(each("q", "quit")) == :quit
 }

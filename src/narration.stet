@@ -23,7 +23,7 @@ pub const rules = """
   Then bank your applause, or roll again with one die fewer. If a roll adds up
   to less than the pull, you fall, and lose the applause you haven't banked.
 
-  Commands: roll (r), bank (b), help (?), quit (q).
+  Commands: roll (r), bank (b), hint (h), help (?), quit (q).
   """
 
 // Returns "You roll" or "Bobo rolls".
@@ -131,7 +131,7 @@ pub fn bobo_decides(turn: Turn, falling: Chance, will_roll: Bool) -> Text {
   "Bobo: \"With {dice_count(turn.dice_left)}, my chance of falling is {chance(falling)}. {decision}\""
 }
 
-pub const ask_for_move = "Your move? (step, lean and flail, or help)"
+pub const ask_for_move = "Your move? (step, lean and flail, or hint)"
 
 pub fn ask_to_roll(turn: Turn, falling: Chance) -> Text {
   "You have {turn.unbanked} unbanked. Next comes a pull of {turn.stance().pull()},"
@@ -151,6 +151,8 @@ pub fn move_reminder(turn: Turn) -> Text {
 }
 
 pub const choice_reminder = "Type roll or bank."
+
+pub fn hint(advice: Str) -> Text { "The ringmaster whispers: {advice}" }
 
 pub fn refused(turn: Turn, refusal: Refusal) -> Text {
   match refusal {

@@ -23,8 +23,14 @@ pub port Player {
 
 type Quit {}
 
+// What Bobo would type in the player's place.
+fn advice(show: Game) -> Text {
+  if not show.turn.hand.is_empty() { return commands.spell(planner.choose_move(show)) }
+  if planner.should_roll(show) { "roll" } else { "bank" }
+}
+
 // Returns the player's next command that's for the game itself.
-fn next_command(reminder: Str) -> Command {
+fn next_command(show: Game, reminder: Str) -> Command {
   loop {
     :line(line) = Player.listen() else fail Quit {}
     command = commands.parse(line) catch mistake {
@@ -34,6 +40,7 @@ fn next_command(reminder: Str) -> Command {
 
     match command {
       :quit => fail Quit {}
+      :hint => Player.tell(narration.hint(advice(show)))
       :help => Player.tell("\n{narration.rules}\n\n{reminder}")
       :assign(_) | :roll | :bank => return command
     }
@@ -45,7 +52,7 @@ fn play_your_move(edit show: Game) -> (Move, Feat) {
   reminder = narration.move_reminder(show.turn)
   Player.tell(narration.ask_for_move)
   loop {
-    :assign(move) = next_command(reminder) else {
+    :assign(move) = next_command(show, reminder) else {
       Player.tell(reminder)
       continue
     }
@@ -83,7 +90,7 @@ fn assign_dice(edit show: Game) {
 fn you_choose_to_roll(show: Game, falling: Chance) -> Bool {
   Player.tell(narration.ask_to_roll(show.turn, falling))
   loop {
-    match next_command(narration.choice_reminder) {
+    match next_command(show, narration.choice_reminder) {
       :roll => return true
       :bank => return false
       else => Player.tell(narration.choice_reminder)

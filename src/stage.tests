@@ -32,7 +32,7 @@ test "a turn that ends in the bank" {
     === Round 1, your turn | You 0, Bobo 0 | 150 paces apart ===
     The wire is still.
     You roll [6 4 3 2 1] against a pull of 0 (lean 0 + wobble 0).
-    Your move? (step, lean and flail, or help)
+    Your move? (step, lean and flail, or hint)
     > s6 l4 l3 f1
       You: step 6 lean 4 3 flail 1, and [2] to Bobo's wobble.
       Balance 7, pull 7. GASP! Lean 7 x step 6 x 2 = 84 applause.
@@ -112,4 +112,10 @@ test "the review has your gambles and not Bobo's, even if you leave early" {
       In round 1 you risked 84 applause on 4 dice against a pull of 7.
       Your chance of falling was 5/432 (about 1%). You fell.
     """)
+}
+
+test "a hint says what to type, and plays nothing" {
+  heard = transcript(:you, [[5, 4, 4, 3, 2]], ["hint", "s5 l43 f2", "h"])
+  expect heard.contains("> hint\nThe ringmaster whispers: step 5 lean 4 3 flail 2\n> s5 l43 f2")
+  expect heard.contains("> h\nThe ringmaster whispers: roll\n\n=== You climb down early")
 }
