@@ -81,6 +81,7 @@ fn assign_dice(edit show: Game) {
 
   Player.tell(narration.performed(before.turn, move, feat))
   if before.turn.clown == :you { Player.tell(picture.standing(show)) }
+  Player.tell("")
   if before.gap() > 0 and show.gap() == 0 {
     Player.tell(narration.meeting)
     if show.is_last_turn() { Player.tell(narration.last_turn(show)) }
