@@ -128,6 +128,7 @@ pub fn Game.play(edit self, move: Move) -> Feat {
     }
   }
 
+  claim @turn.clown == (old @turn).clown and @turn.shaken_by == (old @turn).shaken_by
   claim if succeeds { @turn.unbanked == (old @turn).unbanked + result.applause }
   claim every clown: Clown { @standing(clown).banked == (old self).standing(clown).banked }
   claim if fails { identical(self, old self) }
