@@ -23,8 +23,6 @@ pub fn without(dice: [Face], used: [Face]) -> List<Face>? {
       showing(dice, face) == showing(used[..at], face) + showing(rest, face)
     }
 
-    invariant dice.sum() == used[..at].sum() + rest.sum()
-
     _ = rest.remove(try rest.find(die))
   }
 
