@@ -39,3 +39,43 @@ test "a line that isn't UTF-8 is just a mistake" with scenarios {
 test "a bad option is refused" with scenarios {
   with_tool(() => { expect run_command("--seed x").exit_code == 2 })
 }
+
+// Returns what a show prints. Commas separate the lines that are typed.
+fn transcript(options: Str, typed: Str) -> Text {
+  run_command(options, input: typed.replace(", ", "\n") + "\n").stdout
+}
+
+fn hints(printed: Str) -> List<Text> {
+  printed.lines().filter_map(line => line.strip_prefix("The ringmaster whispers: "))
+}
+
+test "the hint plays to win when any step makes the clowns meet" with scenarios {
+  typed = "s6 l32 f22, r, s6 f22, r, s6 f1, b, s4 l1 f1, r, s6 l3 f1, r, s6 l3 f31, r, s5 l1 f4, r,"
+    + " s6 f2, b, s5 l1 f5, r, s5 f22, r, s5 f3, b, h"
+  with_tool(() => {
+    expect hints(transcript("--seed 645", typed)) is ["step 6 lean 4 4 flail 6"]
+      | ["step 6 lean 4 4 flail 6 6"]
+  })
+}
+
+test "Bobo plays to win with the move that makes the clowns meet" with scenarios {
+  typed = "s4 l4, r, s6 l11, r, s5 f3, b, s5 l41 f31, r, s5 f111, r, s4 f4, b, s6 l6 f32, r,"
+    + " s6 l3 f44, b, s6 l3 f5, r, s5 f5, r, s5 f3, b, s5 l4 f32, r, s4 f21, r, s4 f1, r, s5, b"
+  with_tool(() => {
+    printed = transcript("--seed 386 --first", typed)
+    (_, some(rest)) = printed.cut_text("Bobo rolls [5 5 5 5 5]") else panic("the dice changed")
+    expect rest.lines()[1].starts_with("  Bobo: step 5 lean 5 flail 5")
+    expect rest.lines()[2].ends_with("= 25 applause.")
+  })
+}
+
+test "the hint takes a sure win, though a shorter step would keep the clowns apart" with scenarios {
+  typed =
+    "s5 l4 f41, r, s6 f3, r, s6 l4 f5, b, s6 l6 f6, r, s6 l3 f3, r, s6 f3, r, s5 f1, r, s6, b,"
+      + " s5 l3 f221, r, s6 l3 f5, r, s5 f4, b, h"
+  with_tool(() => {
+    [hint] = hints(transcript("--seed 353", typed)) else panic("one hint was asked for")
+    expect hint is "step 6 lean 5 flail 4 1" | "step 6 lean 4 1 flail 5" | "step 5 lean 6 flail 4 3"
+    expect hints(transcript("--seed 353", "{typed}, {hint}, h")) == [hint, "bank"]
+  })
+}
