@@ -84,7 +84,17 @@ pub fn Game.standing(self, clown: Clown) -> Standing { @standings[Int(clown)] }
 pub fn Game.gap(self) -> Size { wire_paces - @standings[0].paces - @standings[1].paces }
 
 // Once the clowns have met, the show ends with the round, so that both have as many turns.
-pub fn Game.is_last_turn(self) -> Bool { @gap() == 0 and @turn.clown != @opener }
+pub fn Game.is_last_turn(self) -> Bool { @is_last_turn_after(0) }
+
+// Whether this turn will be the last once its clown has walked this much farther.
+pub fn Game.is_last_turn_after(self, paces: Size) -> Bool {
+  paces >= @gap() and @turn.clown != @opener
+}
+
+// How far the bank of the clown whose turn it is lies behind the rival's.
+pub fn Game.deficit(self) -> Int {
+  @standing(@turn.clown.rival()).banked - @standing(@turn.clown).banked
+}
 
 // Returns none for a tie.
 pub fn Game.leader(self) -> Clown? {

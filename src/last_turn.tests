@@ -118,7 +118,9 @@ test "a move that ends the show gives up no chance of winning" (seed: Int) {
     best = endings.map(((_, next)) => next.best()).max() else continue
     _ = show.play(planner.choose_move(show))
     if show.gap() == 0 { expect model_of(show).best() == best }
-    if best.0 == 2 * ways { expect show.gap() == 0 }
+
+    // Given the choice, the clowns meet unless that's a sure loss.
+    expect (show.gap() == 0) == (endings == moves or best.0 > 0)
   }
 }
 

@@ -78,7 +78,7 @@ pub fn turn_heading(show: Game) -> Text {
 
 pub fn last_turn(show: Game) -> Text {
   clown = show.turn.clown
-  needed = show.standing(clown.rival()).banked - show.standing(clown).banked + 1
+  needed = show.deficit() + 1
   if needed <= 0 { return "The last turn of the show, and it's a lap of honor!" }
   "The last turn of the show! {does(clown, "need")} to bank {needed} to win."
 }

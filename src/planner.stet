@@ -9,26 +9,31 @@ import ./odds { DiceCount }
 // higher values, and 4 gave the livelier show.
 const pip_worth = 4.0
 
-// Far more than a turn's applause, so that applause only decides between equal chances of winning.
-const win_worth = 1e12
+// A chance of winning is counted in parts, so that it's exact. There are two for each way that a
+// turn's fifteen dice can land, and a tie gets one of them.
+const sure_win = 2 * 6.pow(15)
+
+// What a choice brings on average, with the best play after it.
+pub data Worth { winning: Int, applause: F64 }
+
+// Fields are compared in order, so applause only decides between equal chances of winning.
+Worth is Ordered
 
 pub type Goal = most_applause | beat(deficit: Int)
 
 // What it's worth to end the turn with this much new applause.
-fn Goal.worth(self, applause: Size) -> F64 {
-  prize = match self {
-    :beat(deficit) if applause > deficit => win_worth
-    :beat(deficit) if applause == deficit => win_worth / 2.0
-    :beat(_) | :most_applause => 0.0
+fn Goal.worth(self, applause: Size) -> Worth {
+  winning = match self {
+    :beat(deficit) if applause > deficit => sure_win
+    :beat(deficit) if applause == deficit => sure_win / 2
+    :beat(_) | :most_applause => 0
   }
 
-  prize + F64(applause)
+  Worth { winning, applause: F64(applause) }
 }
 
 pub fn goal(show: Game) -> Goal {
-  if not show.is_last_turn() { return :most_applause }
-  clown = show.turn.clown
-  :beat(show.standing(clown.rival()).banked - show.standing(clown).banked)
+  if show.is_last_turn() { :beat(show.deficit()) } else { :most_applause }
 }
 
 // Returns every move that holds, with what it achieves.
@@ -94,58 +99,86 @@ type Search {
   turn: Turn,
   goal: Goal,
   prospects: Map<(Int, Int), Frozen<List<Prospect>>> = Map(),
-  worths: Map<(Int, Int, Int), F64> = Map(),
+  worths: Map<(Int, Int, Int), Worth> = Map(),
 }
 
 // What it's worth, on average, to roll `count` dice and play on as well as possible.
-fn Search.rolling(edit self, count: DiceCount, lean: Size, unbanked: Size) -> F64 {
+fn Search.rolling(edit self, count: DiceCount, lean: Size, unbanked: Size) -> Worth {
   if @worths.get((count, lean, unbanked)) is some(known) { return known }
 
   stance = Stance { lean, wobble: @turn.wobble(count) }
   rolls = copy @prospects.get_or_insert_by((count, lean), () => Frozen.of(prospects(stance, count)))
-  var total = 0.0
+  var total = Worth { winning: 0, applause: 0.0 }
   for roll in rolls {
     var best = @goal.worth(0)  // This stands if no move holds.
     for next_lean, applause in roll.applause_by_lean {
       best = max(best, @choosing(count - 1, next_lean, unbanked + applause))
     }
 
-    total += F64(roll.orders) * best
+    total.winning += roll.orders * best.winning
+    total.applause += F64(roll.orders) * best.applause
   }
 
-  worth = total / F64(odds.roll_count(count))
+  ways = odds.roll_count(count)
+  worth = Worth { winning: total.winning / ways, applause: total.applause / F64(ways) }
   @worths[(count, lean, unbanked)] = worth
   worth
 }
 
 // What it's worth to have the choice between banking and rolling `count` dice.
-fn Search.choosing(edit self, count: DiceCount, lean: Size, unbanked: Size) -> F64 {
+fn Search.choosing(edit self, count: DiceCount, lean: Size, unbanked: Size) -> Worth {
   banking = @goal.worth(unbanked)
   if count == 0 { banking } else { max(banking, @rolling(count, lean, unbanked)) }
 }
 
-// How much more it's worth to roll again than to bank. For :most_applause, that's in applause.
-pub fn gain_from_rolling(turn: Turn, aim: Goal) -> F64 uses nothing {
+// How much more it's worth to roll again than to bank.
+pub fn gain_from_rolling(turn: Turn, aim: Goal) -> Worth uses nothing {
   require turn.dice_left > 0
 
   var search = Search { turn, goal: aim }
-  search.rolling(turn.dice_left, turn.lean, turn.unbanked) - aim.worth(turn.unbanked)
+  rolling = search.rolling(turn.dice_left, turn.lean, turn.unbanked)
+  banking = aim.worth(turn.unbanked)
+  Worth {
+    winning: rolling.winning - banking.winning,
+    applause: rolling.applause - banking.applause,
+  }
 }
 
 pub fn should_roll(show: Game) -> Bool uses nothing {
-  gain_from_rolling(show.turn, goal(show)) > 0.0
+  gain_from_rolling(show.turn, goal(show)) > Worth { winning: 0, applause: 0.0 }
+}
+
+data Plan { move: Move, worth: Worth }
+
+// Returns none if there are no moves.
+fn best_plan(turn: Turn, aim: Goal, moves: [(Move, Feat)]) -> Plan? {
+  var search = Search { turn, goal: aim }
+  per_pip = match aim {
+    :most_applause => pip_worth
+    :beat(_) => 0.0  // The rival has no turn left to be shaken in.
+  }
+
+  plans = moves.map(((move, feat)) => {
+    var worth = search.choosing(turn.dice_left - 1, feat.lean, turn.unbanked + feat.applause)
+    worth.applause += per_pip * F64(feat.leftovers.sum())
+    Plan { move, worth }
+  })
+
+  plans.max_by(plan => plan.worth)
 }
 
 // Chooses jobs for the dice in hand.
 pub fn choose_move(show: Game) -> Move uses nothing {
   turn = show.turn
-  var search = Search { turn, goal: goal(show) }
-  per_pip = if show.is_last_turn() { 0.0 } else { pip_worth }
   moves = safe_moves(turn.stance(), turn.hand)
-  (move, _) = moves.max_by(((_, feat)) => {
-    search.choosing(turn.dice_left - 1, feat.lean, turn.unbanked + feat.applause)
-      + per_pip * F64(feat.leftovers.sum())
-  }) else panic("dice that don't make a clown fall always allow a move")
+  endings = moves.filter(((move, _)) => show.is_last_turn_after(move.step))
+  others = moves.filter(((move, _)) => not show.is_last_turn_after(move.step))
 
-  move
+  // End the show unless that's a sure loss. In trials between computers, holding out for a better
+  // chance than that won fewer shows.
+  ending = best_plan(turn, :beat(show.deficit()), endings)
+  if ending is some(plan) and plan.worth.winning > 0 { return plan.move }
+
+  best = best_plan(turn, :most_applause, others) else ending
+  best?.move else panic("dice that don't make a clown fall always allow a move")
 }

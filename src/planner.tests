@@ -36,25 +36,30 @@ fn plain_rolling(wobbles: [Int], lean: Int, unbanked: Int) -> F64 {
 test "the last die's worth, by hand" {
   // A 4 earns 32, a 5 earns 20 and a 6 earns 24. The other three lose the 10.
   turn = Turn { clown: :bobo, dice_left: 1, lean: 4, unbanked: 10 }
-  expect is_near(gain_from_rolling(turn, :most_applause), (32.0 + 20.0 + 24.0 - 30.0) / 6.0)
+  expect is_near(
+    gain_from_rolling(turn, :most_applause).applause,
+    (32.0 + 20.0 + 24.0 - 30.0) / 6.0,
+  )
 }
 
 test "the search agrees with a plain one" {
   (count, lean, unbanked) = each((2, 0, 0), (2, 5, 90), (2, 13, 40), (3, 2, 12), (3, 7, 120))
   turn = Turn { clown: :bobo, shaken_by: [1, 5, 2, 4, 3], dice_left: count, lean, unbanked }
   plain = plain_rolling([5, 4, 3, 2, 1][5 - count..], lean, unbanked)
-  expect is_near(gain_from_rolling(turn, :most_applause), plain - F64(unbanked))
+  expect is_near(gain_from_rolling(turn, :most_applause).applause, plain - F64(unbanked))
 }
 
 test "on the last turn, winning counts for more than applause" {
   risky = Turn { clown: :bobo, dice_left: 1, lean: 6, unbanked: 200 }
-  expect gain_from_rolling(risky, :most_applause) < 0.0
-  expect gain_from_rolling(risky, :beat(210)) > 0.0
-  expect gain_from_rolling(risky, :beat(900)) < 0.0  // It can't be won, so keep the applause.
+  expect gain_from_rolling(risky, :most_applause).applause < 0.0
+  expect gain_from_rolling(risky, :beat(210)).winning > 0
+
+  // It can't be won, so keep the applause.
+  expect gain_from_rolling(risky, :beat(900)) == gain_from_rolling(risky, :most_applause)
 
   tempting = Turn { clown: :bobo, dice_left: 4, lean: 5, unbanked: 50 }
-  expect gain_from_rolling(tempting, :most_applause) > 0.0
-  expect gain_from_rolling(tempting, :beat(49)) < 0.0
+  expect gain_from_rolling(tempting, :most_applause).applause > 0.0
+  expect gain_from_rolling(tempting, :beat(49)).winning < 0
 }
 
 test "the computer plays for the gasp" {

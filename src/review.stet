@@ -35,7 +35,7 @@ pub fn gamble(show: Game, landing: Landing) -> Gamble? {
   falling = odds.chance_of_falling(turn.stance(), turn.dice_left)
   if turn.unbanked == 0 or falling.numerator == 0 { return none }
 
-  gain = planner.gain_from_rolling(turn, :most_applause)
+  gain = planner.gain_from_rolling(turn, :most_applause).applause
   Gamble {
     round: show.round,
     dice: turn.dice_left,
