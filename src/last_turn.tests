@@ -1,10 +1,11 @@
-// Draws the ends of shows, and checks the play against a model that counts every roll exactly. The
-// model knows only the printed rules, and calls none of the game's code.
+// Draws the ends of shows, and checks the play and the review against a model that counts every
+// roll exactly. The model knows only the printed rules, and calls none of the game's code.
 import random
 import ./balance { Move }
 import ./dice { Face }
 import ./game { Clown, Game }
 import ./planner
+import ./review { Gamble }
 
 // The ways that rolls of three dice, two and one can land. The model looks no further than that.
 const ways = 216 * 36 * 6
@@ -131,5 +132,60 @@ test "the choice to roll or bank on the last turn gives up no chance of winning"
     model = model_of(show)
     chosen = if planner.should_roll(show) { model.rolling() } else { model.banking() }
     expect chosen == model.best()
+  }
+}
+
+// What a roll does to the chance of winning, from worst to best.
+type Effect = risks_a_win | risks_a_tie | nothing | improves
+
+// A gamble, and what the model makes of it. The lower its rank, the worse it is.
+data Judged { gamble: Gamble, effect: Effect, rank: (Int, Int) }
+
+fn judge(show: Game) -> Judged? {
+  gamble = try review.gamble(show, :held)
+  model = model_of(show)
+  (rolling, banking) = (model.rolling().0, model.banking().0)
+  effect: Effect = if show.gap() > 0 or rolling == banking {
+    :nothing
+  } else if rolling > banking {
+    :improves
+  } else if banking == ways {
+    :risks_a_tie
+  } else {
+    :risks_a_win
+  }
+
+  ahead = Model { ..model, deficit: -1 }  // Even a fall wins, so this plays for applause alone.
+  Judged { gamble, effect, rank: (Int(effect), ahead.rolling().1 - ahead.banking().1) }
+}
+
+// The lines that the review has for the worst of these gambles.
+fn worst_story(gambles: [Gamble]) -> Text {
+  review.report(gambles).lines().last_items(3).join("\n")
+}
+
+test "the review praises only a better chance of winning, and blames the worse gamble" (seed: Int) {
+  var rng = random.new(seed), drawn = List<Judged>()
+  for _ in 0..40 {
+    show = draw_ending(edit rng, :you, gap: [0, 0, 9][rng.below(3)], dice_left: rng.between(1, 2))
+    judged = judge(show) else continue
+    story = worst_story([judged.gamble])
+    expect story.contains(match judged.effect {
+      :risks_a_win => "would have won"
+      :risks_a_tie => "would have tied"
+      :nothing => "average"
+      :improves => "right to try"
+    })
+
+    drawn.push(judged)
+  }
+
+  // Neighbors in rank are the hardest to tell apart.
+  drawn.sort_by(judged => judged.rank)
+  for at in 1..drawn.size {
+    if drawn[at - 1].rank == drawn[at].rank { continue }
+    (worse, better) = (drawn[at - 1].gamble, drawn[at].gamble)
+    expect worst_story([better, worse]) == worst_story([worse])
+    expect worst_story([worse, better]) == worst_story([worse])
   }
 }
