@@ -33,6 +33,8 @@
   average, compared with banking.
 - On the last turn, risking a sure win is worse than any other gamble, and then comes risking a sure tie
   at bad odds. A roll that was the best hope of winning is better than any other.
+- A roll is the best hope only if its chance of winning is above banking's. Where the two are equal, as
+  when neither can win or tie, or a tie is risked at even odds, it's worded and ranked by applause.
 - Quitting, or the end of the input, ends the show with no winner, prints the review and exits with 0.
   A bad option, or input that can't be read, exits with 2.
 - The seed is only shown after the show, since it would give the rolls away.

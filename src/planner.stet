@@ -32,7 +32,7 @@ fn Goal.worth(self, applause: Size) -> Worth {
   Worth { winning, applause: F64(applause) }
 }
 
-pub fn goal(show: Game) -> Goal {
+fn goal(show: Game) -> Goal {
   if show.is_last_turn() { :beat(show.deficit()) } else { :most_applause }
 }
 

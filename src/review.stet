@@ -21,12 +21,11 @@ pub data Gamble {
 }
 
 fn stakes(show: Game) -> Stakes {
-  :beat(deficit) = planner.goal(show) else return :applause
-  unbanked = show.turn.unbanked
-  if deficit < 0 { return :applause }  // Even a fall wins.
-  if unbanked > deficit { return :sure_win }
-  if planner.should_roll(show) { return :only_hope }
-  if unbanked == deficit { :sure_tie } else { :applause }
+  if not show.is_last_turn() { return :applause }
+  gain = planner.gain_from_rolling(show.turn, :beat(show.deficit())).winning
+  if gain > 0 { return :only_hope }
+  if gain == 0 { return :applause }
+  if show.turn.unbanked > show.deficit() { :sure_win } else { :sure_tie }
 }
 
 // `show` is the game as it was before the roll. Returns none if the roll risked nothing.

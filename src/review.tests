@@ -27,8 +27,10 @@ fn last_turn(sixes: Face, rolls: Int) -> Game {
 
   show.perform(6, [sixes])
   show.bank()
-  show.perform(1, [6])
-  for _ in 1..rolls { show.perform(1, []) }
+  for roll in 0..rolls {
+    show.perform(1, if roll == 0 { [6] } else { [] })
+  }
+
   show
 }
 
@@ -54,6 +56,14 @@ test "on the last turn, a gamble is judged by the result of the show" {
   expect stakes(last_turn(4, rolls: 4)) == :sure_tie
   expect stakes(last_turn(2, rolls: 2)) == :only_hope  // It's a tie, but the odds are good.
   expect stakes(last_turn(6, rolls: 4)) == :only_hope
+}
+
+test "a roll that's as likely to lose a tie as to win is judged by its applause" {
+  var show = last_turn(4, rolls: 0)
+  show.perform(3, [4])
+  for _ in 0..3 { show.perform(1, []) }
+  expect show.turn.unbanked == show.deficit()
+  expect stakes(show) == :applause
 }
 
 test "the boldest is the likeliest fall, and the worst is the worst choice" {
