@@ -89,6 +89,20 @@ test "the boldest is the likeliest fall, and the worst is the worst choice" {
   expect worst([Gamble { ..greedy, stakes: :only_hope }, even_bet]) == even_bet
 }
 
+fn gamble_after(lean: Face, steps: [Face]) -> Gamble {
+  var show = Game.new(:you)
+  show.perform(steps[0], [lean])
+  for step in steps[1..] { show.perform(step, []) }
+  gamble(show, :held) else panic("the roll risks nothing")
+}
+
+test "of two gambles whose gains print alike, the worse is the worst" {
+  better = gamble_after(4, [6, 6, 5])  // It gains 21.44.
+  worse = gamble_after(5, [6, 6, 1])   // It gains 21.36.
+  expect better.verdict() == worse.verdict()
+  expect worst([better, worse]) == worse
+}
+
 test "a show with one gamble, or none" {
   expect report([even_bet]).contains("Your boldest gamble was also your worst:")
   expect report([]).starts_with("You took no gambles.")
