@@ -16,9 +16,9 @@ pub data Gamble {
   unbanked: Size,
   falling: Chance,
   stakes: Stakes,
-  gain_tenths: Int,  // what rolling gains over banking on average, in tenths of applause
+  gain: F64,  // the applause that rolling gains over banking, on average
   landing: Landing,
-}
+} where not gain.is_nan()
 
 fn stakes(show: Game) -> Stakes {
   if not show.is_last_turn() { return :applause }
@@ -34,7 +34,6 @@ pub fn gamble(show: Game, landing: Landing) -> Gamble? {
   falling = odds.chance_of_falling(turn.stance(), turn.dice_left)
   if turn.unbanked == 0 or falling.numerator == 0 { return none }
 
-  gain = planner.gain_from_rolling(turn, :most_applause).applause
   Gamble {
     round: show.round,
     dice: turn.dice_left,
@@ -42,7 +41,7 @@ pub fn gamble(show: Game, landing: Landing) -> Gamble? {
     unbanked: turn.unbanked,
     falling,
     stakes: stakes(show),
-    gain_tenths: (10.0 * gain).round().to_int() else panic("a turn's applause is small"),
+    gain: planner.gain_from_rolling(turn, :most_applause).applause,
     landing,
   }
 }
@@ -73,20 +72,21 @@ fn worst(gambles: [Gamble]) -> Gamble {
   claim gambles.has(result)
   claim every other in gambles {
     Int(result.stakes) <= Int(other.stakes)
-      and if other.stakes == result.stakes { result.gain_tenths <= other.gain_tenths }
+      and if other.stakes == result.stakes { result.gain <= other.gain }
   }
 
-  gambles.min_by(other => (Int(other.stakes), other.gain_tenths)) else panic("there is a gamble")
+  gambles.min_by(other => (Int(other.stakes), other.gain)) else panic("there is a gamble")
 }
 
 fn Gamble.verdict(self) -> Text {
-  amount = "{@gain_tenths.abs() / 10}.{@gain_tenths.abs() % 10} applause"
+  tenths = (10.0 * @gain).round().to_int() else panic("a turn's applause is small")
+  amount = "{tenths.abs() / 10}.{tenths.abs() % 10} applause"
   match @stakes {
     :sure_win => "Banking would have won you the show!"
     :sure_tie => "Banking would have tied the show, and the odds were against doing better."
     :only_hope => "Banking couldn't have won the show, so you were right to try."
-    :applause if @gain_tenths < 0 => "On average, that roll does {amount} worse than banking."
-    :applause if @gain_tenths > 0 => "A sound bet: on average it does {amount} better than banking."
+    :applause if tenths < 0 => "On average, that roll does {amount} worse than banking."
+    :applause if tenths > 0 => "A sound bet: on average it does {amount} better than banking."
     :applause => "On average, that roll does about as well as banking."
   }
 }

@@ -8,7 +8,7 @@ const even_bet = Gamble {
   unbanked: 20,
   falling: Chance { numerator: 1, denominator: 2 },
   stakes: :applause,
-  gain_tenths: 27,
+  gain: 2.7,
   landing: :held,
 }
 
@@ -48,7 +48,9 @@ test "a gamble is judged by what was known before the roll" {
 
   // A 4, 5 or 6 earns 32, 20 or 24, and the rest lose 16. That's 28 in 6 rolls.
   landing = each(Landing.all)
-  expect gamble(show, landing) == Gamble { ..even_bet, unbanked: 16, gain_tenths: 47, landing }
+  taken = gamble(show, landing) else panic("the roll risks nothing")
+  expect taken == Gamble { ..even_bet, unbanked: 16, gain: taken.gain, landing }
+  expect (taken.gain - 28.0 / 6.0).abs() < 1e-9
 }
 
 test "on the last turn, a gamble is judged by the result of the show" {
@@ -68,7 +70,7 @@ test "a roll that's as likely to lose a tie as to win is judged by its applause"
 
 test "the boldest is the likeliest fall, and the worst is the worst choice" {
   bold = Gamble { ..even_bet, round: 2, pull: 6, falling: Chance { numerator: 5, denominator: 6 } }
-  greedy = Gamble { ..even_bet, round: 3, unbanked: 200, gain_tenths: -873 }
+  greedy = Gamble { ..even_bet, round: 3, unbanked: 200, gain: -87.3 }
   unlucky = Gamble { ..even_bet, round: 4, landing: :fell }
   expect report([even_bet, bold, greedy, unlucky]) == """
     You took 4 gambles, and lost 20 applause in 1 fall.
