@@ -3,6 +3,8 @@
 ## Open questions
 - **Is a "sure win" always a move that meets?** It's taken to be. In rare hands a shorter step is sure to
   win too, because the next roll is safe and has to meet. Bobo doesn't look for those.
+- **Which is worse, of two rolls that each risk a sure win?** It's the one that gains less applause on
+  average, as with any two gambles of one kind, even if the other was likelier to lose the show.
 
 ## Rules that must always hold
 1. Every die I roll gets exactly one job, or goes to my rival as wobble.
