@@ -26,6 +26,20 @@ pub spec fn Move.assigns(self, face: Int) -> Int {
   Int(@step == face) + showing(@lean, face) + showing(@flail, face)
 }
 
+// The move uses only dice that were rolled, and its balance is at least the pull.
+pub spec fn Move.holds(self, roll: [Face], lean: Int, wobble: Int) -> Bool {
+  (every face in 1..=6 { @assigns(face) <= showing(roll, face) })
+    and @step + @flail.sum() >= lean + @lean.sum() + wobble
+}
+
+// The move adds to the lean that the clown had. It earns that lean times its step, and double if
+// its balance is exactly the pull.
+pub spec fn Feat.is_earned_by(self, move: Move, lean: Int, wobble: Int) -> Bool {
+  @lean == lean + move.lean.sum()
+    and @is_gasp == (@lean > 0 and move.step + move.flail.sum() == @lean + wobble)
+    and @applause == if @is_gasp { 2 * @lean * move.step } else { @lean * move.step }
+}
+
 pub fn Stance.attempt(self, roll: [Face], move: Move) -> Feat {
   // Each die has one job or is left over, and none is made up.
   claim if succeeds {
@@ -34,10 +48,8 @@ pub fn Stance.attempt(self, roll: [Face], move: Move) -> Feat {
     }
   }
 
-  // A move is accepted just when its dice were rolled and its balance is at least the pull.
-  claim succeeds
-    == ((every face in 1..=6 { move.assigns(face) <= showing(roll, face) })
-      and move.step + move.flail.sum() >= @lean + move.lean.sum() + @wobble)
+  claim succeeds == move.holds(roll, @lean, @wobble)
+  claim if succeeds { result.is_earned_by(move, @lean, @wobble) }
 
   // Nobody falls who had a move that would have held.
   claim if succeeds { not @falls(roll) }
@@ -58,4 +70,13 @@ pub fn can_always_hold_on(stance: Stance, roll: [Face]) -> Bool {
   claim succeeds and result
 
   stance.attempt(roll, Move { step: roll[0], flail: roll[1..] }).lean == stance.lean
+}
+
+// With the same step, leaning farther earns more, unless it gives up a gasp.
+pub proof fn leaning_farther_earns_more(stance: Stance, roll: [Face], timid: Move, daring: Move) {
+  require timid.step == daring.step, timid.lean.sum() < daring.lean.sum()
+
+  claim if stance.attempt(roll, timid) returns less and stance.attempt(roll, daring) returns more {
+    more.applause > less.applause or (less.is_gasp and not more.is_gasp)
+  }
 }

@@ -71,8 +71,15 @@ pub fn Turn.wobble(self, count: DiceCount) -> Size {
   deal(@shaken_by)[max_dice - count]
 }
 
+// Between them, a turn's five rolls are shaken by just what the rival passed.
+pub proof fn all_wobble_is_felt(turn: Turn) {
+  claim turn.wobble(5) + turn.wobble(4) + turn.wobble(3) + turn.wobble(2) + turn.wobble(1)
+    == turn.shaken_by.sum()
+}
+
 pub fn Turn.stance(self) -> Stance {
   require @dice_left > 0
+  claim result.lean == @lean and result.wobble == @wobble(@dice_left)
 
   Stance { lean: @lean, wobble: @wobble(@dice_left) }
 }
@@ -130,16 +137,32 @@ pub fn Game.roll(edit self, roll: [Face]) -> Landing {
 pub fn Game.play(edit self, move: Move) -> Feat {
   require not @turn.hand.is_empty(), @turn.dice_left > 0
 
+  // A move is accepted just when it holds, and it's paid by the same rules for either clown.
+  spec before = old @turn
+  claim succeeds == move.holds(before.hand, before.lean, before.wobble(before.dice_left))
+  claim if succeeds {
+    result.is_earned_by(move, before.lean, before.wobble(before.dice_left))
+  }
+
+  // The lean is carried on to a roll of one die fewer.
+  claim if succeeds {
+    @turn.lean == result.lean and @turn.dice_left == before.dice_left - 1
+  }
+
+  // The clown walks as far as the step, or up to the rival, who stays put.
+  claim if succeeds { @gap() == max((old self).gap() - move.step, 0) }
+  claim @standing(before.clown.rival()) == (old self).standing(before.clown.rival())
+
   // Each die in hand is assigned once or passed, and can't be used again.
   claim if succeeds {
     @turn.hand.is_empty() and every face: Int {
-      showing((old @turn).hand, face)
-        == move.assigns(face) + showing(@turn.passed, face) - showing((old @turn).passed, face)
+      showing(before.hand, face)
+        == move.assigns(face) + showing(@turn.passed, face) - showing(before.passed, face)
     }
   }
 
-  claim @turn.clown == (old @turn).clown and @turn.shaken_by == (old @turn).shaken_by
-  claim if succeeds { @turn.unbanked == (old @turn).unbanked + result.applause }
+  claim @turn.clown == before.clown and @turn.shaken_by == before.shaken_by
+  claim if succeeds { @turn.unbanked == before.unbanked + result.applause }
   claim every clown: Clown { @standing(clown).banked == (old self).standing(clown).banked }
   claim if fails { identical(self, old self) }
 
