@@ -40,6 +40,10 @@ pub type Game {
 }
   // The clowns never walk through each other.
   claim @standings[0].paces + @standings[1].paces <= wire_paces
+  // A show is only over once the clowns have met, and have had as many turns as each other.
+  claim if @is_over {
+    @standings[0].paces + @standings[1].paces == wire_paces and @turn.clown == @opener
+  }
   // Nothing takes away applause that has been banked, or sends a clown back.
   claim every method {
     every clown: Clown {
@@ -84,11 +88,40 @@ pub fn Turn.stance(self) -> Stance {
   Stance { lean: @lean, wobble: @wobble(@dice_left) }
 }
 
-pub fn Game.new(opener: Clown) -> Game { Game { opener, turn: Turn { clown: opener } } }
+// How many turns this clown has finished. It starts at 0, and `follows_turn_of` keeps it true.
+pub spec fn Game.turns_taken(self, clown: Clown) -> Int {
+  @round - 1 + Int(@is_over or (clown == @opener and @turn.clown != @opener))
+}
+
+// This is the game after one more turn has ended. The show ends just when the clowns have met and
+// have had equal turns, and a new round only begins if they haven't met.
+pub spec fn Game.follows_turn_of(self, before: Game) -> Bool {
+  is_level = @turns_taken(:you) == @turns_taken(:bobo)
+  @opener == before.opener
+    and (every clown: Clown {
+      @turns_taken(clown) == before.turns_taken(clown) + Int(clown == before.turn.clown)
+    })
+    and @is_over == (is_level and @gap() == 0)
+    and @round == before.round + Int(is_level and @gap() > 0)
+}
+
+pub fn Game.new(opener: Clown) -> Game {
+  claim not result.is_over and result.round == 1 and result.gap() == wire_paces
+  claim result.opener == opener and result.turn == Turn { clown: opener }
+  claim every clown: Clown {
+    result.turns_taken(clown) == 0 and result.standing(clown).banked == 0
+  }
+
+  Game { opener, turn: Turn { clown: opener } }
+}
 
 pub fn Game.standing(self, clown: Clown) -> Standing { @standings[Int(clown)] }
 
-pub fn Game.gap(self) -> Size { wire_paces - @standings[0].paces - @standings[1].paces }
+pub fn Game.gap(self) -> Size {
+  claim @standing(:you).paces + result + @standing(:bobo).paces == wire_paces
+
+  wire_paces - @standings[0].paces - @standings[1].paces
+}
 
 // Once the clowns have met, the show ends with the round, so that both have as many turns.
 pub fn Game.is_last_turn(self) -> Bool { @is_last_turn_after(0) }
@@ -105,6 +138,10 @@ pub fn Game.deficit(self) -> Int {
 
 // Returns none for a tie.
 pub fn Game.leader(self) -> Clown? {
+  claim every clown: Clown {
+    (result == clown) == (@standing(clown).banked > @standing(clown.rival()).banked)
+  }
+
   lead = @standing(:you).banked - @standing(:bobo).banked
   if lead > 0 { :you } else if lead < 0 { :bobo } else { none }
 }
@@ -122,6 +159,12 @@ pub fn Game.roll(edit self, roll: [Face]) -> Landing {
   claim @turn == match result {
     :held => Turn { ..old @turn, hand: roll }
     :fell => Turn { clown: (old @turn).clown.rival(), shaken_by: (old @turn).passed + roll }
+  }
+
+  // Only a fall ends the turn.
+  claim match result {
+    :held => self == Game { ..old self, turn: @turn }
+    :fell => @follows_turn_of(old self) and @is_over == (old self).is_last_turn()
   }
 
   if not @turn.stance().falls(roll) {
@@ -166,6 +209,10 @@ pub fn Game.play(edit self, move: Move) -> Feat {
   claim every clown: Clown { @standing(clown).banked == (old self).standing(clown).banked }
   claim if fails { identical(self, old self) }
 
+  // A move ends nothing, but it may make this turn the last.
+  claim self == Game { ..old self, turn: @turn, standings: @standings }
+  claim if succeeds { @is_last_turn() == (old self).is_last_turn_after(move.step) }
+
   feat = @turn.stance().attempt(@turn.hand, move)
   paces = min(move.step, @gap())  // Clowns who have met step on the spot.
   @standings[Int(@turn.clown)].paces += paces
@@ -184,12 +231,16 @@ pub fn Game.bank(edit self) {
     == (old self).standing((old @turn).clown).banked + (old @turn).unbanked
   claim @standing(@turn.clown) == (old self).standing(@turn.clown)
   claim @turn == Turn { clown: (old @turn).clown.rival(), shaken_by: (old @turn).passed }
+  claim @gap() == (old self).gap()
+  claim @follows_turn_of(old self) and @is_over == (old self).is_last_turn()
 
   @standings[Int(@turn.clown)].banked += @turn.unbanked
   @end_turn()
 }
 
 fn Game.end_turn(edit self) {
+  proved require not @is_over
+
   if @is_last_turn() { @is_over = true } else if @turn.clown != @opener { @round += 1 }
 
   @turn = Turn { clown: @turn.clown.rival(), shaken_by: @turn.passed }
