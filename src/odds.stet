@@ -21,6 +21,8 @@ Chance is Shown {
 // Goes through every way that `count` more dice can land, one die at a time, and counts those in
 // which the pips, with the `so_far` of the dice before them, come to less than the pull.
 spec fn falling_rolls(pull: Int, so_far: Int, count: Int) -> Int {
+  claim result >= 0 and (result == 0) == (so_far + max(count, 0) >= pull)
+
   if count <= 0 { return Int(so_far < pull) }
   falling_rolls(pull, so_far + 1, count - 1)
     + falling_rolls(pull, so_far + 2, count - 1)
@@ -32,6 +34,11 @@ spec fn falling_rolls(pull: Int, so_far: Int, count: Int) -> Int {
 
 spec fn all_rolls(count: Int) -> Int {
   if count <= 0 { 1 } else { 6 * all_rolls(count - 1) }
+}
+
+// This is the share of all rolls of `count` dice that come to less than the pull.
+pub spec fn Chance.is_of_falling(self, pull: Int, count: Int) -> Bool {
+  @numerator * all_rolls(count) == falling_rolls(pull, 0, count) * @denominator
 }
 
 pub table roll_count(count: DiceCount) -> Size {
@@ -55,8 +62,10 @@ fn count_falls(pull: Int, so_far: Int, count: DiceCount) -> Size {
 
 // Returns the chance in lowest terms.
 pub fn chance_of_falling(stance: Stance, count: DiceCount) -> Chance {
-  claim result.numerator * all_rolls(count)
-    == falling_rolls(stance.lean + stance.wobble, 0, count) * result.denominator
+  claim result.is_of_falling(stance.lean + stance.wobble, count)
+
+  // A roll is called safe just when even all ones would hold.
+  claim (result.numerator == 0) == (count >= stance.lean + stance.wobble)
 
   falls = count_falls(stance.pull(), 0, count)
   rolls = roll_count(count)

@@ -30,6 +30,21 @@ fn stakes(show: Game) -> Stakes {
 
 // `show` is the game as it was before the roll. Returns none if the roll risked nothing.
 pub fn gamble(show: Game, landing: Landing) -> Gamble? {
+  // It's a gamble just when there's applause to lose, and a roll of all ones would lose it.
+  spec count = show.turn.dice_left
+  spec pull = show.turn.lean + show.turn.wobble(count)
+  claim (result is not none) == (show.turn.unbanked > 0 and count < pull)
+
+  // It describes this roll, and holds this roll's exact chance of falling.
+  claim if result is some(taken) {
+    taken.round == show.round
+      and taken.dice == count
+      and taken.pull == pull
+      and taken.unbanked == show.turn.unbanked
+      and taken.landing == landing
+      and taken.falling.is_of_falling(pull, count)
+  }
+
   turn = show.turn
   falling = odds.chance_of_falling(turn.stance(), turn.dice_left)
   if turn.unbanked == 0 or falling.numerator == 0 { return none }
@@ -53,6 +68,12 @@ fn boldest(gambles: [Gamble]) -> Gamble {
   claim every other in gambles {
     other.falling.numerator * result.falling.denominator
       <= result.falling.numerator * other.falling.denominator
+  }
+
+  claim every other in gambles {
+    is_as_likely = other.falling.numerator * result.falling.denominator
+      == result.falling.numerator * other.falling.denominator
+    if is_as_likely { other.unbanked <= result.unbanked }
   }
 
   var best = gambles[0]
@@ -103,6 +124,13 @@ fn Gamble.story(self) -> Text {
 }
 
 pub fn report(gambles: [Gamble]) -> Text {
+  // It tells of the boldest and the worst of all these gambles, and of no others.
+  claim before Gamble.story(told) { told == boldest(gambles) or told == worst(gambles) }
+  claim if not gambles.is_empty() {
+    (any Gamble.story(told) returned _ { told == boldest(gambles) })
+      and any Gamble.story(told) returned _ { told == worst(gambles) }
+  }
+
   if gambles.is_empty() {
     return "You took no gambles. The safety inspector sends flowers."
   }
