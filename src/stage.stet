@@ -125,7 +125,12 @@ fn will_roll(show: Game) -> Bool {
   }
 }
 
-fn roll_dice(edit show: Game) -> Landing {
+// The gambles among the rolls that have been weighed so far, in order.
+spec fn gambles_taken() -> [Gamble] {
+  review.gamble.calls.filter_map(call => call.result else none)
+}
+
+fn roll_dice(edit show: Game, edit gambles: List<Gamble>) -> Landing {
   // The dice are thrown once, and those are the dice that count. Bobo decides nothing meanwhile.
   claim Cup.throw.calls.size == 1 and Game.roll.calls.size == 1
   claim before Game.roll(_, counted) {
@@ -133,6 +138,12 @@ fn roll_dice(edit show: Game) -> Landing {
   }
 
   claim planner.should_roll never called and planner.choose_move never called
+
+  // Each of your rolls is weighed once, as the game stood before it and as it really landed.
+  // None of Bobo's is.
+  claim review.gamble.calls.size == Int((old show).turn.clown == :you)
+  claim before review.gamble(seen, landing) { seen == old show and Game.roll returned landing }
+  claim identical(gambles, old gambles + gambles_taken())
 
   before = copy show
   roll = dice.biggest_first(Cup.throw(show.turn.dice_left))
@@ -143,21 +154,23 @@ fn roll_dice(edit show: Game) -> Landing {
     Player.tell(narration.fell(before.turn, roll))
   }
 
+  if before.turn.clown == :you and review.gamble(before, landing) is some(taken) {
+    gambles.push(taken)
+  }
+
   landing
 }
 
 fn play_turn(edit show: Game, edit gambles: List<Gamble>) {
+  claim identical(gambles, old gambles + gambles_taken())
+
   Player.tell(narration.turn_heading(show))
   if show.is_last_turn() { Player.tell(narration.last_turn(show)) }
 
   while will_roll(show) {
-    before = copy show
-    landing = roll_dice(edit show)
-    if before.turn.clown == :you and review.gamble(before, landing) is some(taken) {
-      gambles.push(taken)
-    }
+    invariant identical(gambles, old gambles + gambles_taken())
 
-    if landing == :fell { return }
+    if roll_dice(edit show, edit gambles) == :fell { return }
     assign_dice(edit show)
   }
 
@@ -173,9 +186,17 @@ pub fn perform(opener: Clown) {
     last will_roll returned true and roll_dice.calls.size < will_roll.calls.size
   }
 
+  // No other roll counts, or is reviewed. The review gets every gamble, even if you leave early.
+  claim never uses Game.roll except [roll_dice]
+  claim never uses review.gamble except [roll_dice]
+  claim before review.report(reported) { identical(reported, gambles_taken()) }
+  claim review.report.calls.size == 1
+
   Player.tell("ALMOST FALLING OFF\n\n{narration.rules}")
   var show = Game.new(opener), gambles = List<Gamble>()
   while not show.is_over {
+    invariant identical(gambles, gambles_taken())
+
     play_turn(edit show, edit gambles) catch Quit(_) { break }
   }
 
