@@ -49,6 +49,17 @@ fn next_command(show: Game, reminder: Str) -> Command {
 
 // Asks until the player gives a move that holds, and plays it.
 fn play_your_move(edit show: Game) -> (Move, Feat) {
+  // Only a move that you typed is tried, and whatever you typed before it changed nothing.
+  claim before Game.play(seen, move) {
+    seen == old show and last next_command returned :assign(typed) and typed == move
+  }
+
+  claim if succeeds {
+    last Game.play(after, move) returned feat and after == show and result == (move, feat)
+  }
+
+  claim if fails { show == old show }
+
   reminder = narration.move_reminder(show.turn)
   Player.tell(narration.ask_for_move)
   loop {
@@ -89,6 +100,11 @@ fn assign_dice(edit show: Game) {
 }
 
 fn you_choose_to_roll(show: Game, falling: Chance) -> Bool {
+  // Nothing but your own word makes you roll, or bank.
+  claim if succeeds {
+    last next_command returned command and command == if result { :roll } else { :bank }
+  }
+
   Player.tell(narration.ask_to_roll(show.turn, falling))
   loop {
     match next_command(show, narration.choice_reminder) {
@@ -108,6 +124,13 @@ fn will_roll(show: Game) -> Bool {
 
   claim before narration.ask_to_roll(_, stated) {
     stated == odds.chance_of_falling(show.turn.stance(), show.turn.dice_left)
+  }
+
+  // Either clown has to make the first roll, and can't make a sixth. In between, you're asked.
+  claim if show.turn.dice_left == odds.max_dice { succeeds and result }
+  claim if show.turn.dice_left == 0 { succeeds and not result }
+  claim if succeeds and show.turn.clown == :you and 0 < show.turn.dice_left < odds.max_dice {
+    you_choose_to_roll returned result
   }
 
   turn = show.turn
@@ -182,9 +205,14 @@ fn play_turn(edit show: Game, edit gambles: List<Gamble>) {
 pub fn perform(opener: Clown) {
   // No roll exists until a clown has chosen to make it.
   claim never uses Cup except [roll_dice]
-  claim before roll_dice(_) {
-    last will_roll returned true and roll_dice.calls.size < will_roll.calls.size
+  claim before roll_dice(rolling) {
+    last will_roll(asked) returned true
+      and asked == rolling
+      and roll_dice.calls.size < will_roll.calls.size
   }
+
+  // Applause is only banked by a clown who has just chosen not to roll.
+  claim before Game.bank(banking) { last will_roll(asked) returned false and asked == banking }
 
   // No other roll counts, or is reviewed. The review gets every gamble, even if you leave early.
   claim never uses Game.roll except [roll_dice]
