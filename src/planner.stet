@@ -13,6 +13,19 @@ const pip_worth = 4.0
 // turn's fifteen dice can land, and a tie gets one of them.
 const sure_win = 2 * 6.pow(15)
 
+// A chance of winning, with `count` dice still to roll, is a multiple of this: the number of ways
+// that the turn's earlier rolls can land. So averaging over any of those leaves no remainder.
+spec fn grain(count: Int) -> Int {
+  match count {
+    0 => 7776 * 1296 * 216 * 36 * 6
+    1 => 7776 * 1296 * 216 * 36
+    2 => 7776 * 1296 * 216
+    3 => 7776 * 1296
+    4 => 7776
+    else => 1
+  }
+}
+
 // What a choice brings on average, with the best play after it.
 pub data Worth { winning: Int, applause: F64 }
 
@@ -101,17 +114,32 @@ type Search {
   prospects: Map<(Int, Int), Frozen<List<Prospect>>> = Map(),
   worths: Map<(Int, Int, Int), Worth> = Map(),
 }
+  claim every key, worth in @worths { worth.winning % grain(key.0) == 0 }
+
+// The average over all rolls of `count` dice. Every caller has to prove that nothing is rounded
+// off.
+fn exact_average(total: Int, count: DiceCount) -> Int {
+  proved require total % odds.roll_count(count) == 0
+
+  total / odds.roll_count(count)
+}
 
 // What it's worth, on average, to roll `count` dice and play on as well as possible.
 fn Search.rolling(edit self, count: DiceCount, lean: Size, unbanked: Size) -> Worth {
+  claim result.winning % grain(count) == 0
+
   if @worths.get((count, lean, unbanked)) is some(known) { return known }
 
   stance = Stance { lean, wobble: @turn.wobble(count) }
   rolls = copy @prospects.get_or_insert_by((count, lean), () => Frozen.of(prospects(stance, count)))
   var total = Worth { winning: 0, applause: 0.0 }
   for roll in rolls {
+    invariant total.winning % grain(count - 1) == 0
+
     var best = @goal.worth(0)  // This stands if no move holds.
     for next_lean, applause in roll.applause_by_lean {
+      invariant best.winning % grain(count - 1) == 0
+
       best = max(best, @choosing(count - 1, next_lean, unbanked + applause))
     }
 
@@ -119,14 +147,19 @@ fn Search.rolling(edit self, count: DiceCount, lean: Size, unbanked: Size) -> Wo
     total.applause += F64(roll.orders) * best.applause
   }
 
-  ways = odds.roll_count(count)
-  worth = Worth { winning: total.winning / ways, applause: total.applause / F64(ways) }
+  worth = Worth {
+    winning: exact_average(total.winning, count),
+    applause: total.applause / F64(odds.roll_count(count)),
+  }
+
   @worths[(count, lean, unbanked)] = worth
   worth
 }
 
 // What it's worth to have the choice between banking and rolling `count` dice.
 fn Search.choosing(edit self, count: DiceCount, lean: Size, unbanked: Size) -> Worth {
+  claim result.winning % grain(count) == 0
+
   banking = @goal.worth(unbanked)
   if count == 0 { banking } else { max(banking, @rolling(count, lean, unbanked)) }
 }
