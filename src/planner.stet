@@ -75,13 +75,23 @@ fn with_each_job(move: Move, die: Face) -> List<Move> {
 }
 
 // Returns each different roll of `count` dice, and how many orders it can land in.
-fn distinct_rolls(count: DiceCount) -> Map<List<Face>, Int> {
-  var rolls = Map<List<Face>, Int>()
+fn distinct_rolls(count: DiceCount) -> Map<List<Face>, Size> {
+  claim result.values().sum() == odds.roll_count(count)
+
+  var rolls = Map<List<Face>, Size>()
   rolls[[]] = 1
-  for _ in 0..count {
-    var longer = Map<List<Face>, Int>()
+  for thrown in 0..count {
+    invariant rolls.values().sum() == odds.roll_count(thrown)
+
+    var longer = Map<List<Face>, Size>()
     for roll, orders in rolls {
-      for face in 1..=6 {
+      invariant longer.values().sum()
+        == 6 * (rolls.values().sum() - _rest.entry_list().sum(left => left.value))
+
+      spec so_far = longer.values().sum()
+      for face in 1..7 {
+        invariant longer.values().sum() == so_far + (face - 1) * orders
+
         longer.get_or_insert(dice.biggest_first(copy roll + [face]), 0) += orders
       }
     }
@@ -93,17 +103,24 @@ fn distinct_rolls(count: DiceCount) -> Map<List<Face>, Int> {
 }
 
 // A roll that might come, and the most applause that it can earn at each lean that it allows.
-data Prospect { orders: Int, applause_by_lean: Map<Int, Int> }
+data Prospect { orders: Size, applause_by_lean: Map<Int, Int> }
+
+fn applause_by_lean(stance: Stance, roll: [Face]) -> Map<Int, Int> {
+  var by_lean = Map<Int, Int>()
+  for (_, feat) in safe_moves(stance, roll) {
+    edit most = by_lean.get_or_insert(feat.lean, 0)
+    most = max(most, feat.applause)
+  }
+
+  by_lean
+}
 
 fn prospects(stance: Stance, count: DiceCount) -> List<Prospect> {
-  distinct_rolls(count).map((roll, orders) => {
-    var applause_by_lean = Map<Int, Int>()
-    for (_, feat) in safe_moves(stance, roll) {
-      edit most = applause_by_lean.get_or_insert(feat.lean, 0)
-      most = max(most, feat.applause)
-    }
+  claim result.sum(roll => roll.orders) == odds.roll_count(count)
 
-    Prospect { orders, applause_by_lean }
+  distinct_rolls(count).entry_list().map(roll => Prospect {
+    orders: roll.value,
+    applause_by_lean: applause_by_lean(stance, roll.key),
   })
 }
 
@@ -115,6 +132,10 @@ type Search {
   worths: Map<(Int, Int, Int), Worth> = Map(),
 }
   claim every key, worth in @worths { worth.winning % grain(key.0) == 0 }
+  claim every _, worth in @worths { 0 <= worth.winning <= sure_win }
+  claim every key, rolls in @prospects {
+    0 <= key.0 <= odds.max_dice and rolls.sum(roll => roll.orders) == odds.roll_count(key.0)
+  }
 
 // The average over all rolls of `count` dice. Every caller has to prove that nothing is rounded
 // off.
@@ -126,19 +147,20 @@ fn exact_average(total: Int, count: DiceCount) -> Int {
 
 // What it's worth, on average, to roll `count` dice and play on as well as possible.
 fn Search.rolling(edit self, count: DiceCount, lean: Size, unbanked: Size) -> Worth {
-  claim result.winning % grain(count) == 0
+  claim result.winning % grain(count) == 0 and 0 <= result.winning <= sure_win
 
   if @worths.get((count, lean, unbanked)) is some(known) { return known }
 
   stance = Stance { lean, wobble: @turn.wobble(count) }
   rolls = copy @prospects.get_or_insert_by((count, lean), () => Frozen.of(prospects(stance, count)))
   var total = Worth { winning: 0, applause: 0.0 }
-  for roll in rolls {
+  for at, roll in rolls {
     invariant total.winning % grain(count - 1) == 0
+    invariant 0 <= total.winning <= sure_win * rolls[..at].sum(done => done.orders)
 
     var best = @goal.worth(0)  // This stands if no move holds.
     for next_lean, applause in roll.applause_by_lean {
-      invariant best.winning % grain(count - 1) == 0
+      invariant best.winning % grain(count - 1) == 0 and 0 <= best.winning <= sure_win
 
       best = max(best, @choosing(count - 1, next_lean, unbanked + applause))
     }
@@ -158,7 +180,7 @@ fn Search.rolling(edit self, count: DiceCount, lean: Size, unbanked: Size) -> Wo
 
 // What it's worth to have the choice between banking and rolling `count` dice.
 fn Search.choosing(edit self, count: DiceCount, lean: Size, unbanked: Size) -> Worth {
-  claim result.winning % grain(count) == 0
+  claim result.winning % grain(count) == 0 and 0 <= result.winning <= sure_win
 
   banking = @goal.worth(unbanked)
   if count == 0 { banking } else { max(banking, @rolling(count, lean, unbanked)) }

@@ -21,6 +21,16 @@ pub data Gamble {
 } where not gain.is_nan()
 
 fn stakes(show: Game) -> Stakes {
+  // What the verdict says that banking would have done is true.
+  spec final_bank = show.standing(show.turn.clown).banked + show.turn.unbanked
+  spec rivals_bank = show.standing(show.turn.clown.rival()).banked
+  claim match result {
+    :sure_win => show.is_last_turn() and final_bank > rivals_bank
+    :sure_tie => show.is_last_turn() and final_bank == rivals_bank
+    :only_hope => show.is_last_turn() and final_bank <= rivals_bank
+    :applause => true
+  }
+
   if not show.is_last_turn() { return :applause }
   gain = planner.gain_from_rolling(show.turn, :beat(show.deficit())).winning
   if gain > 0 { return :only_hope }
@@ -42,6 +52,7 @@ pub fn gamble(show: Game, landing: Landing) -> Gamble? {
       and taken.pull == pull
       and taken.unbanked == show.turn.unbanked
       and taken.landing == landing
+      and taken.stakes == stakes(show)
       and taken.falling.is_of_falling(pull, count)
   }
 
