@@ -1,65 +1,11 @@
-// Draws the ends of shows, and checks the play and the review against a model that counts every
-// roll exactly. The model knows only the printed rules, and calls none of the game's code.
+// Draws the ends of shows, and checks the play and the review against the exact model.
 import random
 import ./balance { Move }
 import ./dice { Face }
 import ./game { Clown, Game }
+import ./model { Model, Solver, ways }
 import ./planner
 import ./review { Gamble }
-
-// The ways that rolls of three dice, two and one can land. The model looks no further than that.
-const ways = 216 * 36 * 6
-
-// Points and applause, each added up over all the ways. A win is 2 points, and a tie is 1.
-type Score = (Int, Int)
-
-// A turn that ends the show. It has a wobble for each roll that's left.
-data Model { deficit: Int, wobbles: List<Int>, lean: Int, unbanked: Int }
-
-fn Model.banking(self) -> Score {
-  (ways * ((@unbanked - @deficit).sign() + 1), ways * @unbanked)
-}
-
-// Returns the step of each move that holds, and where the move leads.
-fn Model.moves(self, roll: [Int]) -> List<(Int, Model)> {
-  var moves = List<(Int, Model)>()
-  for jobs in 0..4.pow(roll.size) {
-    var pips = [0, 0, 0, 0], steps = 0  // by job: step, lean, flail and pass
-    for at, die in roll {
-      job = jobs / 4.pow(at) % 4
-      pips[job] += die
-      if job == 0 { steps += 1 }
-    }
-
-    lean = @lean + pips[1]
-    spare = pips[0] + pips[2] - lean - @wobbles[0]
-    if steps != 1 or spare < 0 { continue }
-    unbanked = @unbanked + lean * pips[0] * if spare == 0 { 2 } else { 1 }
-    moves.push_unique(
-      (pips[0], Model { deficit: @deficit, wobbles: @wobbles[1..], lean, unbanked })
-    )
-  }
-
-  moves
-}
-
-fn Model.rolling(self) -> Score {
-  rolls = 6.pow(@wobbles.size)
-  fall = Model { ..self, unbanked: 0 }.banking()
-  var points = 0, applause = 0
-  for number in 0..rolls {
-    roll = List.filled_by(@wobbles.size, die => number / 6.pow(die) % 6 + 1)
-    best = @moves(roll).map(((_, next)) => next.best()).max() else fall
-    points += best.0
-    applause += best.1
-  }
-
-  (points / rolls, applause / rolls)
-}
-
-fn Model.best(self) -> Score {
-  if @wobbles.is_empty() { @banking() } else { max(@banking(), @rolling()) }
-}
 
 fn model_of(show: Game) -> Model {
   turn = show.turn
@@ -86,7 +32,7 @@ fn Game.widen_lead(edit self, step: Face, lean: List<Face>) {
   @bank()
 }
 
-// Returns a turn of the clown who goes second, with a choice to roll `dice_left` dice.
+// Returns a turn of the clown who goes second, with `dice_left` dice to roll next.
 fn draw_ending(edit rng: random.Rng, clown: Clown, gap: Int, dice_left: Int) -> Game {
   var show = Game.new(clown.rival())
   for _ in Clown.all {
@@ -96,42 +42,102 @@ fn draw_ending(edit rng: random.Rng, clown: Clown, gap: Int, dice_left: Int) -> 
 
   for _ in 0..rng.below(9) { show.widen_lead(rng.between(1, 6), [rng.between(1, 6)]) }
 
+  // More dice can make up a bigger lead.
+  if dice_left > 3 {
+    for _ in 0..rng.below(6) { show.widen_lead(6, [rng.between(4, 6), rng.between(1, 6)]) }
+  }
+
   steps: List<Face> = List.filled_by(5 - dice_left, _ => rng.between(3, 6))
   while show.gap() - steps.sum() - gap > 6 { show.widen_lead(5, []) }
   passed: List<Face> = List.filled_by(rng.below(5), _ => rng.between(1, 3))
   show.perform(show.gap() - steps.sum() - gap, [], passed)
   show.bank()
 
-  show.perform(steps[0], [rng.between(1, 6)])
-  for step in steps[1..] { show.perform(step) }
+  for at, step in steps {
+    show.perform(step, if at == 0 { [rng.between(1, 6)] } else { [] })
+  }
+
   show
+}
+
+// Rolls the dice that come next, and checks the move that Bobo or a hint would make with them.
+fn check_move(edit rng: random.Rng, take show: Game) {
+  gap = show.gap()
+  hand: List<Face> = List.filled_by(show.turn.dice_left, _ => rng.between(1, 6))
+  if show.roll(hand) == :fell { return }
+
+  var solver = Solver()
+  moves = model_of(show).moves(hand)
+  endings = moves.filter(((step, _)) => step >= gap)
+  best = endings.map(((_, next)) => solver.best(next)).max() else return
+  _ = show.play(planner.choose_move(show))
+  if show.gap() == 0 { expect solver.best(model_of(show)) == best }
+
+  // Given the choice, the clowns meet unless that's a sure loss.
+  expect (show.gap() == 0) == (endings == moves or best.0 > 0)
 }
 
 test "a move that ends the show gives up no chance of winning" (seed: Int) {
   var rng = random.new(seed)
   for gap in 0..=6 {
-    var show = draw_ending(edit rng, Clown.all[rng.below(2)], gap, dice_left: rng.between(2, 3))
-    hand: List<Face> = List.filled_by(show.turn.dice_left, _ => rng.between(1, 6))
-    if show.roll(hand) == :fell { continue }
-
-    moves = model_of(show).moves(hand)
-    endings = moves.filter(((step, _)) => step >= gap)
-    best = endings.map(((_, next)) => next.best()).max() else continue
-    _ = show.play(planner.choose_move(show))
-    if show.gap() == 0 { expect model_of(show).best() == best }
-
-    // Given the choice, the clowns meet unless that's a sure loss.
-    expect (show.gap() == 0) == (endings == moves or best.0 > 0)
+    check_move(
+      edit rng,
+      draw_ending(edit rng, Clown.all[rng.below(2)], gap, dice_left: rng.between(2, 3)),
+    )
   }
+}
+
+test "a move of four dice that ends the show gives up no chance of winning" (seed: Int) {
+  var rng = random.new(seed)
+  for gap in [0, rng.between(1, 6)] {
+    check_move(edit rng, draw_ending(edit rng, Clown.all[rng.below(2)], gap, dice_left: 4))
+  }
+}
+
+test "a move of five dice that ends the show gives up no chance of winning" (seed: Int) {
+  var rng = random.new(seed)
+  for gap in [0, rng.between(1, 6)] {
+    check_move(edit rng, draw_ending(edit rng, Clown.all[rng.below(2)], gap, dice_left: 5))
+  }
+}
+
+// Otherwise, the tests with that many dice would say little about playing to win.
+test "with four dice or five, many drawn endings could still be won or lost" {
+  dice_left = each(4, 5)
+  var rng = random.new(1), open = 0
+  for _ in 0..12 {
+    exact = model_of(draw_ending(edit rng, :bobo, gap: 0, dice_left))
+    var solver = Solver()
+    best = exact.moves([5, 4, 3, 3, 2][..dice_left]).map(((_, next)) => solver.best(next).0).max()
+    if best is some(points) and 0 < points < 2 * ways { open += 1 }
+  }
+
+  expect open >= 6
 }
 
 test "the choice to roll or bank on the last turn gives up no chance of winning" (seed: Int) {
   var rng = random.new(seed)
   for clown in Clown.all {
     show = draw_ending(edit rng, clown, gap: 0, dice_left: rng.between(1, 2))
-    model = model_of(show)
-    chosen = if planner.should_roll(show) { model.rolling() } else { model.banking() }
-    expect chosen == model.best()
+    exact = model_of(show)
+    chosen = if planner.should_roll(show) { exact.rolling() } else { exact.banking() }
+    expect chosen == exact.best()
+  }
+}
+
+test "the search finds a roll's exact chance of winning, with up to four dice" (seed: Int) {
+  var rng = random.new(seed)
+  for dice_left in 1..=4 {
+    show = draw_ending(edit rng, Clown.all[rng.below(2)], gap: 0, dice_left)
+    exact = model_of(show)
+    var solver = Solver()
+    (rolling, banking) = (solver.rolling(exact), exact.banking())
+    expect planner.should_roll(show) == (rolling > banking)
+
+    // The search also counts the ways that a turn's first roll can land.
+    gain = planner.gain_from_rolling(show.turn, :beat(exact.deficit))
+    expect gain.winning == 7776 * (rolling.0 - banking.0)
+    expect (gain.applause - F64(rolling.1 - banking.1) / F64(ways)).abs() < 1e-9
   }
 }
 
@@ -143,8 +149,8 @@ data Judged { gamble: Gamble, effect: Effect, rank: (Int, Int) }
 
 fn judge(show: Game) -> Judged? {
   gamble = try review.gamble(show, :held)
-  model = model_of(show)
-  (rolling, banking) = (model.rolling().0, model.banking().0)
+  exact = model_of(show)
+  (rolling, banking) = (exact.rolling().0, exact.banking().0)
   effect: Effect = if show.gap() > 0 or rolling == banking {
     :nothing
   } else if rolling > banking {
@@ -155,7 +161,7 @@ fn judge(show: Game) -> Judged? {
     :risks_a_win
   }
 
-  ahead = Model { ..model, deficit: -1 }  // Even a fall wins, so this plays for applause alone.
+  ahead = Model { ..exact, deficit: -1 }  // Even a fall wins, so this plays for applause alone.
   Judged { gamble, effect, rank: (Int(effect), ahead.rolling().1 - ahead.banking().1) }
 }
 

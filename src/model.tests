@@ -1,0 +1,131 @@
+// A model of the rest of a turn, which counts every roll exactly. It knows only the printed rules,
+// and calls none of the game's code.
+
+// The ways that all the rolls after a turn's first can land.
+pub const ways = 1296 * 216 * 36 * 6
+
+// Points and applause, each added up over all the ways. A win is 2 points, and a tie is 1.
+pub type Score = (Int, Int)
+
+// A turn that ends the show. It has a wobble for each roll that's left.
+pub data Model { deficit: Int, wobbles: List<Int>, lean: Int, unbanked: Int }
+
+pub fn Model.banking(self) -> Score {
+  (ways * ((@unbanked - @deficit).sign() + 1), ways * @unbanked)
+}
+
+// Returns the step of each move that holds, and where the move leads.
+pub fn Model.moves(self, roll: [Int]) -> List<(Int, Model)> {
+  var moves = List<(Int, Model)>()
+  for jobs in 0..4.pow(roll.size) {
+    var pips = [0, 0, 0, 0], steps = 0  // by job: step, lean, flail and pass
+    for at, die in roll {
+      job = jobs / 4.pow(at) % 4
+      pips[job] += die
+      if job == 0 { steps += 1 }
+    }
+
+    lean = @lean + pips[1]
+    spare = pips[0] + pips[2] - lean - @wobbles[0]
+    if steps != 1 or spare < 0 { continue }
+    unbanked = @unbanked + lean * pips[0] * if spare == 0 { 2 } else { 1 }
+    moves.push_unique(
+      (pips[0], Model { deficit: @deficit, wobbles: @wobbles[1..], lean, unbanked })
+    )
+  }
+
+  moves
+}
+
+// This tries everything afresh, which is slow for three dice. A Solver can do four.
+pub fn Model.rolling(self) -> Score {
+  rolls = 6.pow(@wobbles.size)
+  fall = Model { ..self, unbanked: 0 }.banking()
+  var points = 0, applause = 0
+  for number in 0..rolls {
+    roll = List.filled_by(@wobbles.size, die => number / 6.pow(die) % 6 + 1)
+    best = @moves(roll).map(((_, next)) => next.best()).max() else fall
+    points += best.0
+    applause += best.1
+  }
+
+  (points / rolls, applause / rolls)
+}
+
+pub fn Model.best(self) -> Score {
+  if @wobbles.is_empty() { @banking() } else { max(@banking(), @rolling()) }
+}
+
+// Every roll of `count` dice, smallest die first, with how often it came up among all the orders.
+fn tally(count: Int) -> Map<List<Int>, Int> {
+  var times = Map<List<Int>, Int>()
+  for number in 0..6.pow(count) {
+    times.increment(List.filled_by(count, die => number / 6.pow(die) % 6 + 1).sorted())
+  }
+
+  times
+}
+
+const tallies = List.filled_by(5, count => tally(count))
+
+// Gives a Model's answers, and remembers them. All that it's asked has to be about one turn.
+pub type Solver {
+  // For a number of dice and a lean: how often each roll comes, and the leans and applause it
+  // allows.
+  options: Map<(Int, Int), Frozen<List<(Int, List<(Int, Int)>)>>> = Map(),
+  scores: Map<(Int, Int, Int), Score> = Map(),
+}
+
+pub fn Solver.new() -> Solver { Solver {} }
+
+fn options(model: Model) -> List<(Int, List<(Int, Int)>)> {
+  tallies[model.wobbles.size].map((roll, times) => {
+    (times, model.moves(roll).map(((_, next)) => (next.lean, next.unbanked - model.unbanked)))
+  })
+}
+
+pub fn Solver.rolling(edit self, model: Model) -> Score {
+  count = model.wobbles.size
+  if @scores.get((count, model.lean, model.unbanked)) is some(known) { return known }
+
+  rolls = copy @options.get_or_insert_by((count, model.lean), () => Frozen.of(options(model)))
+  fall = Model { ..model, unbanked: 0 }.banking()
+  var next = Model { ..model, wobbles: model.wobbles[1..] }, points = 0, applause = 0
+  for (times, moves) in rolls {
+    var best: Score? = none
+    for (lean, earned) in moves {
+      next.lean = lean
+      next.unbanked = model.unbanked + earned
+      score = @best(next)
+      best = max(best else score, score)
+    }
+
+    points += times * (best else fall).0
+    applause += times * (best else fall).1
+  }
+
+  expect points % 6.pow(count) == 0 and applause % 6.pow(count) == 0
+  score = (points / 6.pow(count), applause / 6.pow(count))
+  @scores[(count, model.lean, model.unbanked)] = score
+  score
+}
+
+pub fn Solver.best(edit self, model: Model) -> Score {
+  if model.wobbles.is_empty() { model.banking() } else { max(model.banking(), @rolling(model)) }
+}
+
+type Small = Int where 0 <= it <= 6
+
+test "a Solver gives the model's answers" (wobbles: [Small; 2], lean: Small, behind: u8) {
+  var solver = Solver()
+  for unbanked in [0, 12, 30] {
+    model = Model { deficit: behind / 2, wobbles, lean, unbanked }
+    expect solver.rolling(model) == model.rolling()
+  }
+}
+
+test "a Solver gives the model's answer for three dice" {
+  model = Model { deficit: 150, wobbles: [3, 2, 1], lean: each(2, 9), unbanked: 30 }
+  var solver = Solver()
+  expect solver.rolling(model) == model.rolling()
+}
