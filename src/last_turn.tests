@@ -3,7 +3,7 @@ import random
 import ./balance { Move }
 import ./dice { Face }
 import ./game { Clown, Game }
-import ./model { Model, Solver, ways }
+import ./model { Effect, Model, Solver, ways }
 import ./planner
 import ./review { Gamble }
 
@@ -141,28 +141,14 @@ test "the search finds a roll's exact chance of winning, with up to four dice" (
   }
 }
 
-// What a roll does to the chance of winning, from worst to best.
-type Effect = risks_a_win | risks_a_tie | nothing | improves
-
 // A gamble, and what the model makes of it. The lower its rank, the worse it is.
 data Judged { gamble: Gamble, effect: Effect, rank: (Int, Int) }
 
 fn judge(show: Game) -> Judged? {
   gamble = try review.gamble(show, :held)
   exact = model_of(show)
-  (rolling, banking) = (exact.rolling().0, exact.banking().0)
-  effect: Effect = if show.gap() > 0 or rolling == banking {
-    :nothing
-  } else if rolling > banking {
-    :improves
-  } else if banking == ways {
-    :risks_a_tie
-  } else {
-    :risks_a_win
-  }
-
-  ahead = Model { ..exact, deficit: -1 }  // Even a fall wins, so this plays for applause alone.
-  Judged { gamble, effect, rank: (Int(effect), ahead.rolling().1 - ahead.banking().1) }
+  effect: Effect = if show.gap() > 0 { :nothing } else { exact.effect() }
+  Judged { gamble, effect, rank: (Int(effect), exact.gain()) }
 }
 
 // The lines that the review has for the worst of these gambles.

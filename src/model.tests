@@ -114,6 +114,25 @@ pub fn Solver.best(edit self, model: Model) -> Score {
   if model.wobbles.is_empty() { model.banking() } else { max(model.banking(), @rolling(model)) }
 }
 
+// What a roll does to the chance of winning, from worst to best.
+pub type Effect = risks_a_win | risks_a_tie | nothing | improves
+
+// What a roll does on the last turn.
+pub fn Model.effect(self) -> Effect {
+  var solver = Solver()
+  (rolling, banking) = (solver.rolling(self).0, @banking().0)
+  if rolling > banking { return :improves }
+  if rolling == banking { return :nothing }
+  if banking == ways { :risks_a_tie } else { :risks_a_win }
+}
+
+// The applause that a roll gains over banking, added up over all the ways.
+pub fn Model.gain(self) -> Int {
+  ahead = Model { ..self, deficit: -1 }  // Even a fall wins, so this plays for applause alone.
+  var solver = Solver()
+  solver.rolling(ahead).1 - ahead.banking().1
+}
+
 type Small = Int where 0 <= it <= 6
 
 test "a Solver gives the model's answers" (wobbles: [Small; 2], lean: Small, behind: u8) {

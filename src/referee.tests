@@ -3,6 +3,7 @@
 import random
 import ./dice { Face }
 import ./game { Clown }
+import ./model { Effect, Model, ways }
 import ./odds { DiceCount }
 import ./stage { Cup, Player }
 
@@ -56,6 +57,45 @@ fn job(line: Str, word: Str) -> List<Int> {
     .filter_map(die => die.trim_chars(".").to_int())
 }
 
+// One of your gambles, as the referee saw it.
+data Bet {
+  round: Int,
+  dice: Int,
+  pull: Int,
+  unbanked: Int,
+  risk: Int,  // the chance of falling, in 7776ths
+  effect: Effect,
+  gain: Int,  // the applause that it gains over banking, added up over all the model's ways
+  fell: Bool,
+}
+
+// Whether the review's three lines on a gamble are true of this one.
+fn Bet.is_told_by(self, story: [Str]) -> Bool {
+  numbers(story[0]) == [@round, @unbanked, @dice, @pull]
+    and stated_risk(story[1]) == @risk
+    and story[1].ends_with(if @fell { "You fell." } else { "You held on!" })
+    and @deserves(story[2])
+}
+
+fn Bet.deserves(self, verdict: Str) -> Bool {
+  match @effect {
+    :risks_a_win => verdict.contains("would have won")
+    :risks_a_tie => verdict.contains("would have tied")
+    :improves => verdict.contains("right to try")
+    :nothing =>
+      stated_tenths(verdict) is some(tenths) and 2 * (tenths * ways - 10 * @gain).abs() <= ways
+  }
+}
+
+// The gain that a verdict states, in tenths of applause.
+fn stated_tenths(verdict: Str) -> Int? {
+  if verdict.contains("about as well as banking") { return 0 }
+  [whole, tenth] = numbers(verdict) else return none
+  if verdict.contains("better than banking") { return 10 * whole + tenth }
+  if verdict.contains("worse than banking") { return -(10 * whole + tenth) }
+  none
+}
+
 type Referee {
   is_yours: Bool = false,
   banked: [Int; 2] = [0, 0],  // Bobo's, and yours
@@ -68,7 +108,7 @@ type Referee {
   earned: Int = 0,
   unbanked: Int = 0,
   passed: List<Int> = [],
-  gambles: List<Int> = [],  // each one's chance of falling, in 7776ths
+  gambles: List<Bet> = [],
   lost: Int = 0,
   is_over: Bool = false,
 }
@@ -85,6 +125,32 @@ fn Referee.risk(self) -> Int {
   }
 
   falls
+}
+
+// The clowns have met, and this turn makes their turns equal.
+fn Referee.is_last_turn(self) -> Bool { @gap == 0 and @turns[0] == @turns[1] }
+
+fn Referee.model(self) -> Model {
+  Model {
+    deficit: @banked[Int(not @is_yours)] - @banked[Int(@is_yours)],
+    wobbles: @wobbles[@rolls..],
+    lean: @lean,
+    unbanked: @unbanked,
+  }
+}
+
+// Judges the roll that has just landed.
+fn Referee.bet(self) -> Bet {
+  Bet {
+    round: @turns[1],
+    dice: @hand.size,
+    pull: @pull(),
+    unbanked: @unbanked,
+    risk: @risk(),
+    effect: if @is_last_turn() { @model().effect() } else { :nothing },
+    gain: @model().gain(),
+    fell: @hand.sum() < @pull(),
+  }
 }
 
 fn stated_risk(line: Str) -> Int {
@@ -131,7 +197,7 @@ fn Referee.see(edit self, line: Str) {
   } else if line.starts_with("You roll") or line.starts_with("Bobo rolls") {
     expect @hand.is_empty() and bracketed(line).size == 5 - @rolls
     @hand = bracketed(line)
-    if @is_yours and @unbanked > 0 and @risk() > 0 { @gambles.push(@risk()) }
+    if @is_yours and @unbanked > 0 and @risk() > 0 { @gambles.push(@bet()) }
   } else if line.contains(": step") {
     @see_move(line)
   } else if line.starts_with("  Balance") {
@@ -152,7 +218,30 @@ fn Referee.see(edit self, line: Str) {
   } else if line.starts_with("You took") {
     expect (numbers(line).get(0) else 0) == @gambles.size
     expect (numbers(line).get(1) else 0) == @lost
+    expect (numbers(line).get(2) else 0) == @gambles.count(bet => bet.fell)
   }
+}
+
+// Returns the three lines under the review's heading for its "boldest" or "worst" gamble.
+fn story(heard: [Text], title: Str) -> List<Str>? {
+  heading = try heard.find_where(line => line.starts_with("Your ") and line.contains(title))
+  [heard[heading + 1], heard[heading + 2], heard[heading + 3]]
+}
+
+fn Referee.check_review(self, heard: [Text]) {
+  (boldest, worst) = (story(heard, "boldest"), story(heard, "worst"))
+  if @gambles.is_empty() {
+    expect boldest is none and worst is none
+    return
+  }
+
+  most = @gambles.map(bet => (bet.risk, bet.unbanked)).max()
+  expect boldest is some(told)
+    and @gambles.any(bet => (bet.risk, bet.unbanked) == most and bet.is_told_by(told))
+
+  least = @gambles.map(bet => (Int(bet.effect), bet.gain)).min()
+  expect worst is some(told)
+    and @gambles.any(bet => (Int(bet.effect), bet.gain) == least and bet.is_told_by(told))
 }
 
 test "a whole show follows the printed rules" {
@@ -167,7 +256,6 @@ test "a whole show follows the printed rules" {
   for line in player.heard[start..] { referee.see(line) }
   expect referee.is_over
 
-  boldest = player.heard.first_where(line => line.contains("chance of falling was"))
-  expect boldest.map(line => stated_risk(line)) == referee.gambles.max()
+  referee.check_review(player.heard)
   expect player.heard.all(line => line.size <= 80)
 }
