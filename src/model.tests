@@ -14,6 +14,9 @@ pub fn Model.banking(self) -> Score {
   (ways * ((@unbanked - @deficit).sign() + 1), ways * @unbanked)
 }
 
+// The same turn, but where even a fall wins, so that only applause counts.
+pub fn Model.for_applause(self) -> Model { Model { ..self, deficit: -1 } }
+
 // Returns the step of each move that holds, and where the move leads.
 pub fn Model.moves(self, roll: [Int]) -> List<(Int, Model)> {
   var moves = List<(Int, Model)>()
@@ -128,9 +131,8 @@ pub fn Model.effect(self) -> Effect {
 
 // The applause that a roll gains over banking, added up over all the ways.
 pub fn Model.gain(self) -> Int {
-  ahead = Model { ..self, deficit: -1 }  // Even a fall wins, so this plays for applause alone.
   var solver = Solver()
-  solver.rolling(ahead).1 - ahead.banking().1
+  solver.rolling(@for_applause()).1 - @banking().1
 }
 
 type Small = Int where 0 <= it <= 6

@@ -3,7 +3,7 @@
 import random
 import ./dice { Face }
 import ./game { Clown }
-import ./model { Effect, Model, ways }
+import ./model { Effect, Model, Solver, ways }
 import ./odds { DiceCount }
 import ./stage { Cup, Player }
 
@@ -35,6 +35,23 @@ Daredevil is Player {
     :line(line)
   }
 }
+
+// Asks for a hint at every question. It makes each move that it's told to, and so keeps the show
+// close, but it often rolls when it's told to bank.
+type Pupil { rng: random.Rng, heard: List<Text> = [] }
+
+Pupil is Player {
+  fn tell(edit self, text: Str) {
+    for line in text.lines() { @heard.push(line) }
+  }
+
+  fn listen(edit self) -> Player.listen {
+    hint = @heard[@heard.size - 1].strip_prefix(whisper) else return :line("hint")
+    :line(if hint == "bank" and @rng.below(4) == 0 { "roll" } else { hint })
+  }
+}
+
+const whisper = "The ringmaster whispers: "
 
 fn numbers(text: Str) -> List<Int> {
   var digits = ""
@@ -175,30 +192,59 @@ fn Referee.start_turn(edit self, line: Str) {
 }
 
 fn Referee.see_move(edit self, line: Str) {
+  used = job(line, "step") + job(line, "lean") + job(line, "flail")
+  expect (used + bracketed(line)).sorted() == @hand.sorted()
+  @make_move(line)
+  @passed.extend(bracketed(line))
+}
+
+fn Referee.make_move(edit self, line: Str) {
   (step, lean, flail) = (job(line, "step"), job(line, "lean"), job(line, "flail"))
   expect step.size == 1
-  expect (step + lean + flail + bracketed(line)).sorted() == @hand.sorted()
   @lean += lean.sum()
   spare = step[0] + flail.sum() - @pull()
   expect spare >= 0
   @earned = @lean * step[0] * if spare == 0 { 2 } else { 1 }
   @unbanked += @earned
   @gap = max(@gap - step[0], 0)
-  @passed.extend(bracketed(line))
   @hand.clear()
   @rolls += 1
+}
+
+// Checks a move of Bobo's, or one that's hinted at, if the dice in hand could end the show.
+fn Referee.check_move(self, line: Str) {
+  moves = @model().moves(@hand)
+  endings = moves.filter(((step, _)) => step >= @gap and @turns[0] == @turns[1])
+  var solver = Solver()
+  best = endings.map(((_, next)) => solver.best(next)).max() else return
+
+  var after = copy self
+  after.make_move(line)
+  expect after.is_last_turn() == (endings == moves or best.0 > 0)
+  if after.is_last_turn() { expect solver.best(after.model()) == best }
+}
+
+// Checks a choice of Bobo's, or one that's hinted at. If both are as good, either will do.
+fn Referee.check_choice(self, will_roll: Bool) {
+  now = if @is_last_turn() { @model() } else { @model().for_applause() }
+  var solver = Solver()
+  expect solver.best(now) == if will_roll { solver.rolling(now) } else { now.banking() }
 }
 
 fn Referee.see(edit self, line: Str) {
   if line.starts_with("=== Round") {
     @start_turn(line)
+  } else if line.strip_prefix(whisper) is some(hint) {
+    if @hand.is_empty() { @check_choice(hint == "roll") } else { @check_move(hint) }
   } else if line.contains("chance of falling is") {
     expect stated_risk(line) == @risk()
+    if not @is_yours and @rolls > 0 { @check_choice(not line.contains("Not for me")) }
   } else if line.starts_with("You roll") or line.starts_with("Bobo rolls") {
     expect @hand.is_empty() and bracketed(line).size == 5 - @rolls
     @hand = bracketed(line)
     if @is_yours and @unbanked > 0 and @risk() > 0 { @gambles.push(@bet()) }
   } else if line.contains(": step") {
+    if not @is_yours { @check_move(line) }
     @see_move(line)
   } else if line.starts_with("  Balance") {
     expect numbers(line).last() == @earned
@@ -244,18 +290,39 @@ fn Referee.check_review(self, heard: [Text]) {
     and @gambles.any(bet => (Int(bet.effect), bet.gain) == least and bet.is_told_by(told))
 }
 
+// Checks all that was printed in a show.
+fn check_show(heard: [Text]) {
+  var referee = Referee {}
+  start = heard.find_where(line => line.starts_with("===")) else panic("no turn began")
+  for line in heard[start..] { referee.see(line) }
+  expect referee.is_over
+
+  referee.check_review(heard)
+  expect heard.all(line => line.size <= 80)
+}
+
 test "a whole show follows the printed rules" {
   seed = each(1..=12)
   var cup = FairCup { rng: random.stream(seed, 0) }
   var player = Daredevil { rng: random.stream(seed, 1) }
   opener = each(Clown.all)
   with Cup = edit cup, Player = edit player { stage.perform(opener) }
+  check_show(player.heard)
+}
 
-  var referee = Referee {}
-  start = player.heard.find_where(line => line.starts_with("===")) else panic("no turn began")
-  for line in player.heard[start..] { referee.see(line) }
-  expect referee.is_over
+fn pupils_show(seed: Int, opener: Clown) -> List<Text> {
+  var cup = FairCup { rng: random.stream(seed, 0) }, player = Pupil { rng: random.stream(seed, 1) }
+  with Cup = edit cup, Player = edit player { stage.perform(opener) }
+  player.heard
+}
 
-  referee.check_review(player.heard)
-  expect player.heard.all(line => line.size <= 80)
+test "so does a close show, in which Bobo and the hints choose as the exact model does" {
+  check_show(pupils_show(each(1..=12), each(Clown.all)))
+}
+
+test "the referee also sees the rarer endings" {
+  (seed, words) = each((2, "right to try"), (20, "would have won"), (786, "It's a tie!"))
+  heard = pupils_show(seed, :bobo)
+  expect heard.any(line => line.contains(words))
+  check_show(heard)
 }
