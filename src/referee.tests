@@ -122,11 +122,12 @@ type Referee {
   rolls: Int = 0,
   hand: List<Int> = [],
   lean: Int = 0,
-  earned: Int = 0,
+  sums: List<Int> = [],  // the numbers that the last move has to be explained with
   unbanked: Int = 0,
   passed: List<Int> = [],
   gambles: List<Bet> = [],
   lost: Int = 0,
+  is_done: Bool = false,  // The turn has ended, in a bank or a fall.
   is_over: Bool = false,
 }
 
@@ -173,7 +174,7 @@ fn Referee.bet(self) -> Bet {
 fn stated_risk(line: Str) -> Int {
   fraction = numbers((line.cut_text("falling").1 else "").cut('(').0)
   denominator = fraction.get(1) else 1
-  expect 7776 % denominator == 0
+  expect 7776 % denominator == 0 and fraction[0].gcd(denominator) == 1
   fraction[0] * 7776 / denominator
 }
 
@@ -181,8 +182,11 @@ fn Referee.start_turn(edit self, line: Str) {
   expect numbers(line)[1..3] == [@banked[1], @banked[0]]
   expect (numbers(line).get(3) else 0) == @gap
   expect @hand.is_empty() and (@gap > 0 or @turns[0] != @turns[1])
+  expect @turns == [0, 0] or (@is_done and line.contains("your turn") != @is_yours)
   @is_yours = line.contains("your turn")
   @turns[Int(@is_yours)] += 1
+  expect numbers(line)[0] == @turns[Int(@is_yours)]
+  @is_done = false
   @wobbles = [0; 5]
   for at, die in @passed.sorted().reversed() { @wobbles[at % 5] += die }
   @passed.clear()
@@ -204,8 +208,11 @@ fn Referee.make_move(edit self, line: Str) {
   @lean += lean.sum()
   spare = step[0] + flail.sum() - @pull()
   expect spare >= 0
-  @earned = @lean * step[0] * if spare == 0 { 2 } else { 1 }
-  @unbanked += @earned
+  earned = @lean * step[0] * if spare == 0 { 2 } else { 1 }
+  @sums = [step[0] + flail.sum(), @pull(), @lean, step[0]]
+  if spare == 0 and earned > 0 { @sums.push(2) }
+  @sums.push(earned)
+  @unbanked += earned
   @gap = max(@gap - step[0], 0)
   @hand.clear()
   @rolls += 1
@@ -238,26 +245,41 @@ fn Referee.see(edit self, line: Str) {
     if @hand.is_empty() { @check_choice(hint == "roll") } else { @check_move(hint) }
   } else if line.contains("chance of falling is") {
     expect stated_risk(line) == @risk()
+    if not @is_yours { expect numbers(line)[0] == 5 - @rolls }
     if not @is_yours and @rolls > 0 { @check_choice(not line.contains("Not for me")) }
   } else if line.starts_with("You roll") or line.starts_with("Bobo rolls") {
-    expect @hand.is_empty() and bracketed(line).size == 5 - @rolls
+    expect not @is_done and @hand.is_empty() and bracketed(line).size == 5 - @rolls
     @hand = bracketed(line)
+    expect numbers(line) == @hand + [@pull(), @lean, @wobbles[@rolls]]
     if @is_yours and @unbanked > 0 and @risk() > 0 { @gambles.push(@bet()) }
   } else if line.contains(": step") {
     if not @is_yours { @check_move(line) }
     @see_move(line)
   } else if line.starts_with("  Balance") {
-    expect numbers(line).last() == @earned
+    expect numbers(line) == @sums and line.contains("GASP!") == (@sums.size == 6)
+  } else if line.starts_with("The wire shakes") {
+    expect numbers(line) == @wobbles[..]
+  } else if line == "The wire is still." {
+    expect @wobbles == [0; 5]
+  } else if line.starts_with("You have ") {
+    expect numbers(line) == [@unbanked, @pull(), 5 - @rolls]
+  } else if line.starts_with("The last turn") {
+    needed = @model().deficit + 1
+    expect @is_last_turn() and numbers(line).first() == if needed > 0 { needed } else { none }
+  } else if line.starts_with("Only ") {
+    expect numbers(line)[0] == @hand.sum() and (numbers(line).get(1) else 0) == @unbanked
   } else if line.starts_with("The wire twangs") {
     expect @hand.sum() < @pull() and bracketed(line) == @hand
     if @is_yours { @lost += @unbanked }
     @passed.extend(@hand)
     @hand.clear()
+    @is_done = true
   } else if line.contains("You bank ") or line.contains("Bobo banks ") {
-    expect numbers(line) == [@unbanked]
+    expect not @is_done and @hand.is_empty() and numbers(line) == [@unbanked]
     @banked[Int(@is_yours)] += @unbanked
+    @is_done = true
   } else if line.starts_with("=== The curtain falls") {
-    expect @gap == 0 and @turns[0] == @turns[1] and numbers(line) == [@banked[1], @banked[0]]
+    expect @is_done and @is_last_turn() and numbers(line) == [@banked[1], @banked[0]]
     expect line.contains("You win") == (@banked[1] > @banked[0])
     expect line.contains("Bobo wins") == (@banked[0] > @banked[1])
     @is_over = true
