@@ -18,6 +18,11 @@ type SeededCup { rng: random.Rng }
 
 SeededCup is Cup {
   fn throw(edit self, count: DiceCount) -> List<Face> {
+    // Each die is a draw of its own, from 1 to 6.
+    claim before random.Rng.between(_, low, high) { low == 1 and high == 6 }
+    claim random.Rng.between.calls.size == count
+    claim every at, die in result { random.Rng.between.calls[at].result == die }
+
     List.filled_by(count, _ => @rng.between(1, 6))
   }
 }
