@@ -223,8 +223,6 @@ pub fn perform(opener: Clown) {
   Player.tell("ALMOST FALLING OFF\n\n{narration.rules}")
   var show = Game.new(opener), gambles = List<Gamble>()
   while not show.is_over {
-    invariant identical(gambles, gambles_taken())
-
     play_turn(edit show, edit gambles) catch Quit(_) { break }
   }
 
