@@ -125,6 +125,20 @@ test "the choice to roll or bank on the last turn gives up no chance of winning"
   }
 }
 
+test "a sure win is banked, however much applause a roll of four dice would add" {
+  var show = Game.new(:you)
+  for _ in 0..24 {
+    show.perform(6)
+    show.bank()
+  }
+
+  show.perform(6, [1])
+  show.bank()
+  show.perform(2, [5])
+  expect model_of(show).effect() == :risks_a_win and model_of(show).gain() > 0
+  expect not planner.should_roll(show)
+}
+
 test "the search finds a roll's exact chance of winning, with up to four dice" (seed: Int) {
   var rng = random.new(seed)
   for dice_left in 1..=4 {

@@ -60,6 +60,16 @@ test "on the last turn, a gamble is judged by the result of the show" {
   expect stakes(last_turn(6, rolls: 4)) == :only_hope
 }
 
+test "the verdict says what banking would have done" {
+  (sixes, rolls, verdict) = each(
+    (1, 2, "Banking would have won you the show!"),
+    (4, 4, "Banking would have tied the show, and the odds were against doing better."),
+    (6, 4, "Banking couldn't have won the show, so you were right to try."),
+  )
+  taken = gamble(last_turn(sixes, rolls), :held) else panic("the roll risks nothing")
+  expect report([taken]).ends_with(verdict)
+}
+
 test "a roll that's as likely to lose a tie as to win is judged by its applause" {
   var show = last_turn(4, rolls: 0)
   show.perform(3, [4])
