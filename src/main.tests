@@ -122,6 +122,43 @@ test "a last roll that could win was right to try" with scenarios {
   })
 }
 
+test "Bobo doesn't bank a sure loss after it opens the last round" with scenarios {
+  typed = "s5 l3 f41, r, s4 f221, r, s4 f32, r, s6, b, s6 l31 f5, r, s5 l1 f52, b, s6 l3 f3, r,"
+    + " s6 l21, r, s5 l4 f5, b, s4 l4 f33, r, s6 f2, r, s4 f4, b, s5 l51 f21, r, s6, r, s6 l2 f2, b"
+  with_tool(() => {
+    // Bobo has 180 unbanked, and is 230 behind.
+    (_, some(rest)) = transcript("--seed 0", typed).cut_text("Honk!") else panic("they didn't meet")
+    expect rest.contains("With 2 dice, my chance of falling is 5/18 (about 28%). Hold my nose!")
+  })
+}
+
+test "an opener who has met and is behind is told to roll, and was right to" with scenarios {
+  typed = "s6 l42, r, s6, r, s3 f3, b, s6 l51 f42, r, s3 f21, r, s5 l4 f331, r, s6 l1 f41, b,"
+    + " s6 l5 f5, r, s4 f321, b, s5 l5 f41, r, s6 f31, r, s5 l3 f3, b, s6 l5 f21, r, s5 f4, r,"
+    + " s6 l4 f5, h, r"
+  with_tool(() => {
+    // You have 218 unbanked, and are 254 behind.
+    printed = transcript("--seed 149 --first", typed)
+    expect printed.contains("""
+      Your boldest gamble:
+        In round 6 you risked 218 applause on 2 dice against a pull of 9.
+        Your chance of falling was 13/18 (about 72%). You held on!
+        Banking couldn't have won the show, so you were right to try.
+      """)
+    expect hints(printed) == ["roll"]
+  })
+}
+
+test "an opener who has met and is behind is told a move that could get ahead" with scenarios {
+  typed = "s5 l42 f1, r, s4 l1 f3, r, s6 f2, b, s6 l5 f4, r, s4 l31 f22, r, s6 f11, r, s4 f22, b,"
+    + " s6 l3 f321, r, s6 f22, r, s4 f22, b, s5 l21 f21, r, s5 l2 f3, r, s5 l1 f3, b, s6 l52 f5, r,"
+    + " s5 f2, r, h"
+  with_tool(() => {
+    // You have 154 unbanked and [6 5 3], and are 296 behind. Only leaning the 3 leaves a chance.
+    expect hints(transcript("--seed 566 --first", typed)) == ["step 6 lean 3 flail 5"]
+  })
+}
+
 fn cup_for(seed: Int) -> SeededCup { SeededCup { rng: random.new(seed) } }
 
 // Whether these throws are spread over all the ways that they can land as fair dice would be. Their
