@@ -24,7 +24,7 @@ fn Game.perform(edit self, step: Face, lean: List<Face> = [], passed: List<Face>
   _ = @play(Move { step, lean, flail })
 }
 
-// Plays a round in which only the opener earns anything.
+// Plays two turns, of which only the first earns anything.
 fn Game.widen_lead(edit self, step: Face, lean: List<Face>) {
   @perform(step, lean)
   @bank()
@@ -32,9 +32,21 @@ fn Game.widen_lead(edit self, step: Face, lean: List<Face>) {
   @bank()
 }
 
-// Returns a turn of the clown who goes second, with `dice_left` dice to roll next.
-fn draw_ending(edit rng: random.Rng, clown: Clown, gap: Int, dice_left: Int) -> Game {
-  var show = Game.new(clown.rival())
+// Returns a turn of this clown's, with `dice_left` dice to roll next. It goes second, unless it
+// `opens`.
+fn draw_ending(
+  edit rng: random.Rng,
+  clown: Clown,
+  gap: Int,
+  dice_left: Int,
+  opens: Bool = false,
+) -> Game {
+  var show = Game.new(if opens { clown } else { clown.rival() })
+  if opens {
+    show.perform(1)
+    show.bank()
+  }
+
   for _ in Clown.all {
     show.perform(rng.between(1, 6), [rng.between(1, 6)])
     show.bank()
@@ -155,13 +167,42 @@ test "the search finds a roll's exact chance of winning, with up to four dice" (
   }
 }
 
+test "an opener who has met only banks without a lead if no roll could bring one" (seed: Int) {
+  var rng = random.new(seed)
+  for dice_left in [1, 1, 1, 2, 2, 2, 3, 4] {
+    show = draw_ending(edit rng, Clown.all[rng.below(2)], gap: 0, dice_left, opens: true)
+    exact = model_of(show)
+    if exact.opener_must_roll() {
+      expect planner.should_roll(show)
+    } else if exact.gain() != 0 {
+      expect planner.should_roll(show) == (exact.gain() > 0)
+    }
+  }
+}
+
+test "an opener's move only leaves it sure not to win if every move would" (seed: Int) {
+  var rng = random.new(seed)
+  for dice_left in [2, 2, 2, 2, 3, 3, 3, 4] {
+    gap = [0, rng.between(1, 6)][rng.below(2)]
+    var show = draw_ending(edit rng, Clown.all[rng.below(2)], gap, dice_left, opens: true)
+    hand: List<Face> = List.filled_by(dice_left, _ => rng.between(1, 6))
+    if show.roll(hand) == :fell { continue }
+
+    var solver = Solver()
+    has_hope =
+      model_of(show).moves(hand).any(((step, next)) => step < gap or solver.can_get_ahead(next))
+    _ = show.play(planner.choose_move(show))
+    expect (show.gap() > 0 or solver.can_get_ahead(model_of(show))) == has_hope
+  }
+}
+
 // A gamble, and what the model makes of it. The lower its rank, the worse it is.
 data Judged { gamble: Gamble, effect: Effect, rank: (Int, Int) }
 
 fn judge(show: Game) -> Judged? {
   gamble = try review.gamble(show, :held)
   exact = model_of(show)
-  effect: Effect = if show.gap() > 0 { :nothing } else { exact.effect() }
+  effect = exact.effect_in(show.gap(), opens: show.opener == :you)
   Judged { gamble, effect, rank: (Int(effect), exact.gain()) }
 }
 
@@ -172,8 +213,9 @@ fn worst_story(gambles: [Gamble]) -> Text {
 
 test "the review praises only a better chance of winning, and blames the worse gamble" (seed: Int) {
   var rng = random.new(seed), drawn = List<Judged>()
-  for _ in 0..40 {
-    show = draw_ending(edit rng, :you, gap: [0, 0, 9][rng.below(3)], dice_left: rng.between(1, 2))
+  for _ in 0..60 {
+    gap = [0, 0, 9][rng.below(3)]
+    show = draw_ending(edit rng, :you, gap, dice_left: rng.between(1, 2), opens: rng.below(3) == 0)
     judged = judge(show) else continue
     story = worst_story([judged.gamble])
     expect story.contains(match judged.effect {

@@ -77,6 +77,7 @@ pub type Solver {
   // allows.
   options: Map<(Int, Int), Frozen<List<(Int, List<(Int, Int)>)>>> = Map(),
   scores: Map<(Int, Int, Int), Score> = Map(),
+  ceilings: Map<(Int, Int), Int> = Map(),
 }
 
 pub fn Solver.new() -> Solver { Solver {} }
@@ -117,6 +118,35 @@ pub fn Solver.best(edit self, model: Model) -> Score {
   if model.wobbles.is_empty() { model.banking() } else { max(model.banking(), @rolling(model)) }
 }
 
+// The most applause that the rest of the turn could add, with the luckiest dice.
+fn Solver.ceiling(edit self, model: Model) -> Int {
+  count = model.wobbles.size
+  if count == 0 { return 0 }
+  if @ceilings.get((count, model.lean)) is some(known) { return known }
+
+  var most = 0
+  for (_, moves) in options(model) {
+    for (lean, earned) in moves {
+      most = max(most, earned + @ceiling(Model { ..model, wobbles: model.wobbles[1..], lean }))
+    }
+  }
+
+  @ceilings[(count, model.lean)] = most
+  most
+}
+
+// Whether any dice could leave the clown ahead at the end of the turn. If not, an opener who has
+// met can't win, since the rival's bank never goes down.
+pub fn Solver.can_get_ahead(edit self, model: Model) -> Bool {
+  model.unbanked + @ceiling(model) > model.deficit
+}
+
+// Whether an opener who has met can't win by banking, and could get ahead by rolling.
+pub fn Model.opener_must_roll(self) -> Bool {
+  var solver = Solver()
+  @unbanked <= @deficit and solver.can_get_ahead(self)
+}
+
 // What a roll does to the chance of winning, from worst to best.
 pub type Effect = risks_a_win | risks_a_tie | nothing | improves
 
@@ -127,6 +157,13 @@ pub fn Model.effect(self) -> Effect {
   if rolling > banking { return :improves }
   if rolling == banking { return :nothing }
   if banking == ways { :risks_a_tie } else { :risks_a_win }
+}
+
+// What a roll does on any turn, with the clowns `gap` paces apart.
+pub fn Model.effect_in(self, gap: Int, opens: Bool) -> Effect {
+  if gap > 0 { return :nothing }
+  if not opens { return @effect() }
+  if @opener_must_roll() { :improves } else { :nothing }
 }
 
 // The applause that a roll gains over banking, added up over all the ways.

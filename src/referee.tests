@@ -145,8 +145,13 @@ fn Referee.risk(self) -> Int {
   falls
 }
 
+fn Referee.is_openers_turn(self) -> Bool { @turns[0] != @turns[1] }
+
 // The clowns have met, and this turn makes their turns equal.
-fn Referee.is_last_turn(self) -> Bool { @gap == 0 and @turns[0] == @turns[1] }
+fn Referee.is_last_turn(self) -> Bool { @gap == 0 and not @is_openers_turn() }
+
+// What the next roll does to the chance of winning.
+fn Referee.effect(self) -> Effect { @model().effect_in(@gap, opens: @is_openers_turn()) }
 
 fn Referee.model(self) -> Model {
   Model {
@@ -165,7 +170,7 @@ fn Referee.bet(self) -> Bet {
     pull: @pull(),
     unbanked: @unbanked,
     risk: @risk(),
-    effect: if @is_last_turn() { @model().effect() } else { :nothing },
+    effect: @effect(),
     gain: @model().gain(),
     fell: @hand.sum() < @pull(),
   }
@@ -218,21 +223,30 @@ fn Referee.make_move(edit self, line: Str) {
   @rolls += 1
 }
 
-// Checks a move of Bobo's, or one that's hinted at, if the dice in hand could end the show.
+// Checks a move of Bobo's, or one that's hinted at, if the dice in hand could make the clowns meet.
 fn Referee.check_move(self, line: Str) {
   moves = @model().moves(@hand)
-  endings = moves.filter(((step, _)) => step >= @gap and @turns[0] == @turns[1])
-  var solver = Solver()
-  best = endings.map(((_, next)) => solver.best(next)).max() else return
-
-  var after = copy self
+  var solver = Solver(), after = copy self
   after.make_move(line)
+  if @is_openers_turn() {
+    has_hope = moves.any(((step, next)) => step < @gap or solver.can_get_ahead(next))
+    expect (after.gap > 0 or solver.can_get_ahead(after.model())) == has_hope
+    return
+  }
+
+  endings = moves.filter(((step, _)) => step >= @gap)
+  best = endings.map(((_, next)) => solver.best(next)).max() else return
   expect after.is_last_turn() == (endings == moves or best.0 > 0)
   if after.is_last_turn() { expect solver.best(after.model()) == best }
 }
 
 // Checks a choice of Bobo's, or one that's hinted at. If both are as good, either will do.
 fn Referee.check_choice(self, will_roll: Bool) {
+  if @is_openers_turn() and @effect() == :improves {
+    expect will_roll
+    return
+  }
+
   now = if @is_last_turn() { @model() } else { @model().for_applause() }
   var solver = Solver()
   expect solver.best(now) == if will_roll { solver.rolling(now) } else { now.banking() }
