@@ -15,6 +15,7 @@
 6. The review is about gambles that I really took, and none was bolder or worse than those it shows.
 7. On the last turn, including the move that makes it the last, neither Bobo nor a hint gives up a
    chance of winning for applause or wobble.
+8. Once the clowns have met, neither Bobo nor a hint gives up an opener's last chance of getting ahead.
 
 ## Other rules
 - The wire is 150 paces long, and a step walks as many paces as its die shows. Clowns who have met step
@@ -25,9 +26,9 @@
 - A turn's first roll is made without asking, and its fifth is banked without asking.
 - Equal banks are a tie. With Bobo's play on both sides, the opener wins about 55% of shows, since the
   first turn has no wobble.
-- Bobo states its chance of falling before each of its rolls, and when it declines one. It plays for
-  applause and wobble, except on the last turn of the show, where it plays to win, and of equal chances
-  takes the most applause on average.
+- Bobo states its chance of falling before each of its rolls, and when it declines one. Within
+  README.md's rules for the last round, it plays for applause and wobble. On the last turn, of equal
+  chances of winning it takes the most applause on average.
 - A hint is what Bobo would do, and costs nothing.
 - A gamble is a roll with applause to lose and some chance of falling. The boldest is the likeliest
   fall, and of equals the one with most to lose.
@@ -37,6 +38,7 @@
   at bad odds. A roll that was the best hope of winning is better than any other.
 - A roll is the best hope only if its chance of winning is above banking's. Where the two are equal, as
   when neither can win or tie, or a tie is risked at even odds, it's worded and ranked by applause.
+  For an opener who has met, a roll is the best hope if it could get ahead and banking wouldn't.
 - Quitting, or the end of the input, ends the show with no winner, prints the review and exits with 0.
   A bad option, or input that can't be read, exits with 2.
 - The seed is only shown after the show, since it would give the rolls away.

@@ -186,6 +186,11 @@ fn Search.choosing(edit self, count: DiceCount, lean: Size, unbanked: Size) -> W
   if count == 0 { banking } else { max(banking, @rolling(count, lean, unbanked)) }
 }
 
+// What it's worth to have made a move with the dice in hand.
+fn Search.after(edit self, feat: Feat) -> Worth {
+  @choosing(@turn.dice_left - 1, feat.lean, @turn.unbanked + feat.applause)
+}
+
 // How much more it's worth to roll again than to bank.
 pub fn gain_from_rolling(turn: Turn, aim: Goal) -> Worth uses nothing {
   require turn.dice_left > 0
@@ -199,7 +204,22 @@ pub fn gain_from_rolling(turn: Turn, aim: Goal) -> Worth uses nothing {
   }
 }
 
+// An opener who has met can't win without ending the turn ahead, since no bank ever goes down. This
+// goal has a chance just when that's possible. It isn't worth maximizing, as the rival plays next.
+fn getting_ahead(show: Game) -> Goal { :beat(show.deficit() + 1) }
+
+// Whether this is an opener who has met and isn't ahead, but could get ahead by rolling.
+pub fn is_openers_only_hope(show: Game) -> Bool uses nothing {
+  claim if result { show.gap() == 0 and show.turn.unbanked <= show.deficit() }
+
+  show.turn.clown == show.opener
+    and show.gap() == 0
+    and show.turn.unbanked <= show.deficit()
+    and gain_from_rolling(show.turn, getting_ahead(show)).winning > 0
+}
+
 pub fn should_roll(show: Game) -> Bool uses nothing {
+  if is_openers_only_hope(show) { return true }
   gain_from_rolling(show.turn, goal(show)) > Worth { winning: 0, applause: 0.0 }
 }
 
@@ -214,7 +234,7 @@ fn best_plan(turn: Turn, aim: Goal, moves: [(Move, Feat)]) -> Plan? {
   }
 
   plans = moves.map(((move, feat)) => {
-    var worth = search.choosing(turn.dice_left - 1, feat.lean, turn.unbanked + feat.applause)
+    var worth = search.after(feat)
     worth.applause += per_pip * F64(feat.leftovers.sum())
     Plan { move, worth }
   })
@@ -222,18 +242,35 @@ fn best_plan(turn: Turn, aim: Goal, moves: [(Move, Feat)]) -> Plan? {
   plans.max_by(plan => plan.worth)
 }
 
-// Chooses jobs for the dice in hand.
-pub fn choose_move(show: Game) -> Move uses nothing {
-  turn = show.turn
-  moves = safe_moves(turn.stance(), turn.hand)
+// The opener plays for applause and wobble, but not with a move that gives up the show.
+fn openers_plan(show: Game, moves: [(Move, Feat)]) -> Plan? {
+  var search = Search { turn: show.turn, goal: getting_ahead(show) }
+  hopeful = moves.filter(((move, feat)) => move.step < show.gap() or search.after(feat).winning > 0)
+
+  best_plan(show.turn, :most_applause, if hopeful.is_empty() { moves } else { hopeful })
+}
+
+// The clown who goes second ends the show by meeting, and then plays to win.
+fn closers_plan(show: Game, moves: [(Move, Feat)]) -> Plan? {
   endings = moves.filter(((move, _)) => show.is_last_turn_after(move.step))
   others = moves.filter(((move, _)) => not show.is_last_turn_after(move.step))
 
   // End the show unless that's a sure loss. In trials between computers, holding out for a better
   // chance than that won fewer shows.
-  ending = best_plan(turn, :beat(show.deficit()), endings)
-  if ending is some(plan) and plan.worth.winning > 0 { return plan.move }
+  ending = best_plan(show.turn, :beat(show.deficit()), endings)
+  if ending is some(plan) and plan.worth.winning > 0 { return plan }
 
-  best = best_plan(turn, :most_applause, others) else ending
+  best_plan(show.turn, :most_applause, others) else ending
+}
+
+// Chooses jobs for the dice in hand.
+pub fn choose_move(show: Game) -> Move uses nothing {
+  moves = safe_moves(show.turn.stance(), show.turn.hand)
+  best = if show.turn.clown == show.opener {
+    openers_plan(show, moves)
+  } else {
+    closers_plan(show, moves)
+  }
+
   best?.move else panic("dice that don't make a clown fall always allow a move")
 }

@@ -4,8 +4,8 @@ import ./narration
 import ./odds { Chance }
 import ./planner
 
-// What a roll meant for the result of the show, from the worst kind of choice to the best. Only
-// the last turn has any but :applause.
+// What a roll meant for the result of the show, from the worst kind of choice to the best. Until
+// the clowns have met, it's :applause.
 type Stakes = sure_win | sure_tie | applause | only_hope
 
 // A choice to roll again, with applause to lose and a chance of falling.
@@ -27,10 +27,11 @@ fn stakes(show: Game) -> Stakes {
   claim match result {
     :sure_win => show.is_last_turn() and final_bank > rivals_bank
     :sure_tie => show.is_last_turn() and final_bank == rivals_bank
-    :only_hope => show.is_last_turn() and final_bank <= rivals_bank
+    :only_hope => show.gap() == 0 and final_bank <= rivals_bank
     :applause => true
   }
 
+  if planner.is_openers_only_hope(show) { return :only_hope }
   if not show.is_last_turn() { return :applause }
   gain = planner.gain_from_rolling(show.turn, :beat(show.deficit())).winning
   if gain > 0 { return :only_hope }
