@@ -159,6 +159,32 @@ test "an opener who has met and is behind is told a move that could get ahead" w
   })
 }
 
+test "Bobo doesn't step short of a lost meeting, and then roll into it" with scenarios {
+  typed = "s5 l41, r, s6 l4 f3, r, s5 l1 f5, b, s5 l21 f5, r, s6 l1 f5, r, s4 f4, b, s4 l4 f33, r,"
+    + " s6 f2, r, s4 f33, b, s6 l4 f21, r, s6 f2, r, s6 l51 f4, r, s6 f3, r, s6 f4, b"
+  with_tool(() => {
+    // Bobo stops one pace away, with 10 unbanked and two dice, and is 163 behind.
+    expect transcript("--seed 29 --first", typed).contains("Bobo banks 10 applause.\n\n=== Round 6")
+  })
+}
+
+test "a roll that can only fall or lose the show is neither hinted nor praised" with scenarios {
+  typed =
+    "s3 f2, r, s4 l2 f3, r, s5, r, s2, b, s5 l4 f4, r, s4 f2, r, s5, r, s3 f1, b, s4 l4 f31, r,"
+      + " s6 f1, r, s3 f2, r, s6 l2, b, s6 l5 f22, r, s4 f32, r, s5 f4, b, s3 f11, r, s4 l1 f1, r,"
+      + " s2 f6, h, r"
+  with_tool(() => {
+    printed = transcript("--seed 29", typed)
+    expect hints(printed) == ["bank"]
+    expect printed.contains("""
+      Your boldest gamble was also your worst:
+        In round 5 you risked 10 applause on 2 dice against a pull of 5.
+        Your chance of falling was 1/6 (about 17%). You held on!
+        Banking would have given you another turn. Holding on could only lose.
+      """)
+  })
+}
+
 fn cup_for(seed: Int) -> SeededCup { SeededCup { rng: random.new(seed) } }
 
 // Whether these throws are spread over all the ways that they can land as fair dice would be. Their
