@@ -196,6 +196,23 @@ test "an opener's move only leaves it sure not to win if every move would" (seed
   }
 }
 
+test "nobody rolls who could only fall, or meet and lose, and other rolls go by applause" (
+  seed: Int,
+) {
+  var rng = random.new(seed)
+  for gap in 1..=7 {
+    for dice_left in [1, 2, rng.between(3, 4)] {
+      show = draw_ending(edit rng, Clown.all[rng.below(2)], gap, dice_left)
+      exact = model_of(show)
+      if exact.effect_in(gap, opens: false) == :only_loses {
+        expect not planner.should_roll(show)
+      } else if exact.gain() != 0 {
+        expect planner.should_roll(show) == (exact.gain() > 0)
+      }
+    }
+  }
+}
+
 // A gamble, and what the model makes of it. The lower its rank, the worse it is.
 data Judged { gamble: Gamble, effect: Effect, rank: (Int, Int) }
 
@@ -213,14 +230,15 @@ fn worst_story(gambles: [Gamble]) -> Text {
 
 test "the review praises only a better chance of winning, and blames the worse gamble" (seed: Int) {
   var rng = random.new(seed), drawn = List<Judged>()
-  for _ in 0..60 {
-    gap = [0, 0, 9][rng.below(3)]
+  for _ in 0..80 {
+    gap = [0, 0, 9, rng.between(1, 6)][rng.below(4)]
     show = draw_ending(edit rng, :you, gap, dice_left: rng.between(1, 2), opens: rng.below(3) == 0)
     judged = judge(show) else continue
     story = worst_story([judged.gamble])
     expect story.contains(match judged.effect {
       :risks_a_win => "would have won"
       :risks_a_tie => "would have tied"
+      :only_loses => "could only lose"
       :nothing => "average"
       :improves => "right to try"
     })

@@ -148,7 +148,7 @@ pub fn Model.opener_must_roll(self) -> Bool {
 }
 
 // What a roll does to the chance of winning, from worst to best.
-pub type Effect = risks_a_win | risks_a_tie | nothing | improves
+pub type Effect = risks_a_win | risks_a_tie | only_loses | nothing | improves
 
 // What a roll does on the last turn.
 pub fn Model.effect(self) -> Effect {
@@ -159,11 +159,24 @@ pub fn Model.effect(self) -> Effect {
   if banking == ways { :risks_a_tie } else { :risks_a_win }
 }
 
+// Whether the clown who goes second could hold on after the next roll, but however it did, would
+// meet the rival and have no chance to win or tie.
+fn Model.only_loses(self, gap: Int) -> Bool {
+  if gap > 6 { return false }  // No step is that long.
+
+  var solver = Solver()
+  moves = tallies[@wobbles.size].keys().flat_map(roll => @moves(roll))
+  not moves.is_empty() and moves.all(((step, next)) => step >= gap and solver.best(next).0 == 0)
+}
+
 // What a roll does on any turn, with the clowns `gap` paces apart.
 pub fn Model.effect_in(self, gap: Int, opens: Bool) -> Effect {
-  if gap > 0 { return :nothing }
-  if not opens { return @effect() }
-  if @opener_must_roll() { :improves } else { :nothing }
+  if opens {
+    return if gap == 0 and @opener_must_roll() { :improves } else { :nothing }
+  }
+
+  if gap == 0 { return @effect() }
+  if @only_loses(gap) { :only_loses } else { :nothing }
 }
 
 // The applause that a roll gains over banking, added up over all the ways.

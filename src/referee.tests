@@ -98,6 +98,7 @@ fn Bet.deserves(self, verdict: Str) -> Bool {
   match @effect {
     :risks_a_win => verdict.contains("would have won")
     :risks_a_tie => verdict.contains("would have tied")
+    :only_loses => verdict.contains("could only lose")
     :improves => verdict.contains("right to try")
     :nothing =>
       stated_tenths(verdict) is some(tenths) and 2 * (tenths * ways - 10 * @gain).abs() <= ways
@@ -242,8 +243,8 @@ fn Referee.check_move(self, line: Str) {
 
 // Checks a choice of Bobo's, or one that's hinted at. If both are as good, either will do.
 fn Referee.check_choice(self, will_roll: Bool) {
-  if @is_openers_turn() and @effect() == :improves {
-    expect will_roll
+  if not @is_last_turn() and @effect() != :nothing {
+    expect will_roll == (@effect() == :improves)
     return
   }
 
