@@ -16,6 +16,8 @@
 7. On the last turn, including the move that makes it the last, neither Bobo nor a hint gives up a
    chance of winning for applause or wobble.
 8. Once the clowns have met, neither Bobo nor a hint gives up an opener's last chance of getting ahead.
+9. If I go second, no hint tells me to make a roll that could only fall, or end the show in a loss,
+   when banking would give me another turn. Nor does Bobo make one.
 
 ## Other rules
 - The wire is 150 paces long, and a step walks as many paces as its die shows. Clowns who have met step
@@ -34,8 +36,9 @@
   fall, and of equals the one with most to lose.
 - The worst gamble is the worst decision, whatever the dice then did: the roll that was worth least on
   average, compared with banking.
-- On the last turn, risking a sure win is worse than any other gamble, and then comes risking a sure tie
-  at bad odds. A roll that was the best hope of winning is better than any other.
+- Risking a sure win on the last turn is worse than any other gamble. Then comes risking a sure tie at
+  bad odds, and then a roll that rule 9 forbids. A roll that was the best hope of winning is better than
+  any other.
 - A roll is the best hope only if its chance of winning is above banking's. Where the two are equal, as
   when neither can win or tie, or a tie is risked at even odds, it's worded and ranked by applause.
   For an opener who has met, a roll is the best hope if it could get ahead and banking wouldn't.

@@ -218,8 +218,25 @@ pub fn is_openers_only_hope(show: Game) -> Bool uses nothing {
     and gain_from_rolling(show.turn, getting_ahead(show)).winning > 0
 }
 
+// Whether holding on after the next roll would force the clown who goes second to meet, with no
+// chance to win or tie. Banking would bring another turn.
+pub fn rolling_only_loses(show: Game) -> Bool uses nothing {
+  claim if result {
+    show.turn.clown != show.opener and show.gap() > 0 and show.turn.unbanked < show.deficit()
+  }
+
+  // The shortest step that could hold is one with sixes on all the other dice, to flail with.
+  turn = show.turn
+  shortest_step = max(1, turn.stance().pull() - 6 * (turn.dice_left - 1))
+  turn.clown != show.opener
+    and 0 < show.gap() <= shortest_step <= 6
+    and turn.unbanked < show.deficit()
+    and gain_from_rolling(turn, :beat(show.deficit())).winning == 0
+}
+
 pub fn should_roll(show: Game) -> Bool uses nothing {
   if is_openers_only_hope(show) { return true }
+  if rolling_only_loses(show) { return false }
   gain_from_rolling(show.turn, goal(show)) > Worth { winning: 0, applause: 0.0 }
 }
 

@@ -4,9 +4,9 @@ import ./narration
 import ./odds { Chance }
 import ./planner
 
-// What a roll meant for the result of the show, from the worst kind of choice to the best. Until
-// the clowns have met, it's :applause.
-type Stakes = sure_win | sure_tie | applause | only_hope
+// What a roll meant for the result of the show, from the worst kind of choice to the best. It's
+// :applause until the clowns have met, or are about to.
+type Stakes = sure_win | sure_tie | another_turn | applause | only_hope
 
 // A choice to roll again, with applause to lose and a chance of falling.
 pub data Gamble {
@@ -27,11 +27,13 @@ fn stakes(show: Game) -> Stakes {
   claim match result {
     :sure_win => show.is_last_turn() and final_bank > rivals_bank
     :sure_tie => show.is_last_turn() and final_bank == rivals_bank
+    :another_turn => show.turn.clown != show.opener and show.gap() > 0 and final_bank < rivals_bank
     :only_hope => show.gap() == 0 and final_bank <= rivals_bank
     :applause => true
   }
 
   if planner.is_openers_only_hope(show) { return :only_hope }
+  if planner.rolling_only_loses(show) { return :another_turn }
   if not show.is_last_turn() { return :applause }
   gain = planner.gain_from_rolling(show.turn, :beat(show.deficit())).winning
   if gain > 0 { return :only_hope }
@@ -117,6 +119,7 @@ fn Gamble.verdict(self) -> Text {
   match @stakes {
     :sure_win => "Banking would have won you the show!"
     :sure_tie => "Banking would have tied the show, and the odds were against doing better."
+    :another_turn => "Banking would have given you another turn. Holding on could only lose."
     :only_hope => "Banking couldn't have won the show, so you were right to try."
     :applause if tenths < 0 => "On average, that roll does {amount} worse than banking."
     :applause if tenths > 0 => "A sound bet: on average it does {amount} better than banking."
