@@ -255,3 +255,44 @@ test "the review praises only a better chance of winning, and blames the worse g
     expect worst_story([worse, better]) == worst_story([worse])
   }
 }
+
+// Plays turns that walk six paces each, and earn nothing.
+fn Game.stroll(edit self, turns: Int) {
+  for _ in 0..turns {
+    @perform(6)
+    @bank()
+  }
+}
+
+fn verdict_on(show: Game) -> Text {
+  worst_story([review.gamble(show, :held) else panic("the roll risks nothing")])
+}
+
+test "an opener wasn't right to try for a lead that the rival is sure to overtake" {
+  // You can reach 68. On a still wire, Bobo is sure to add 16 to its 48 or 54.
+  (lean, words): (List<Face>, Str) = each(([4, 4], "right to try"), ([5, 4], "average"))
+  var show = Game.new(:you)
+  show.stroll(23)
+  show.perform(6, lean)
+  show.bank()
+  show.perform(6, [4])
+  for _ in 0..3 { show.perform(1) }
+  expect verdict_on(show).contains(words)
+}
+
+test "an opener who is level wasn't right to try, when banking had the better chance" {
+  var show = Game.new(:you)
+  show.stroll(1)
+  show.perform(6, [4, 4])
+  show.bank()
+  show.stroll(21)
+  show.perform(3, [], [5, 5, 5, 5])
+  show.perform(3, [], [5])
+  show.bank()
+
+  // Under nine sixes Bobo often earns nothing, so banking's chance is 6.8%, and rolling's is 4.1%.
+  show.perform(6, [1], [6, 6, 6])
+  for spare in [3, 2, 1] { show.perform(6, [], List.filled(spare, 6)) }
+  expect show.gap() == 0 and show.turn.unbanked == show.deficit()
+  expect verdict_on(show).contains("average")
+}
