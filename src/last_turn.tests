@@ -66,7 +66,14 @@ fn draw_ending(
   show.bank()
 
   for at, step in steps {
-    show.perform(step, if at == 0 { [rng.between(1, 6)] } else { [] })
+    // What an opener passes decides how much the rival is sure to earn.
+    spare: List<Face> = if opens and at < 3 and rng.below(2) == 0 {
+      [rng.between(1, 6)]
+    } else {
+      []
+    }
+
+    show.perform(step, if at == 0 { [rng.between(1, 6)] } else { [] }, spare)
   }
 
   show
@@ -204,7 +211,7 @@ test "nobody rolls who could only fall, or meet and lose, and other rolls go by 
     for dice_left in [1, 2, rng.between(3, 4)] {
       show = draw_ending(edit rng, Clown.all[rng.below(2)], gap, dice_left)
       exact = model_of(show)
-      if exact.effect_in(gap, opens: false) == :only_loses {
+      if exact.effect_in(gap, opens: false, passed: show.turn.passed) == :only_loses {
         expect not planner.should_roll(show)
       } else if exact.gain() != 0 {
         expect planner.should_roll(show) == (exact.gain() > 0)
@@ -219,7 +226,7 @@ data Judged { gamble: Gamble, effect: Effect, rank: (Int, Int) }
 fn judge(show: Game) -> Judged? {
   gamble = try review.gamble(show, :held)
   exact = model_of(show)
-  effect = exact.effect_in(show.gap(), opens: show.opener == :you)
+  effect = exact.effect_in(show.gap(), opens: show.opener == :you, passed: show.turn.passed)
   Judged { gamble, effect, rank: (Int(effect), exact.gain()) }
 }
 

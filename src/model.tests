@@ -147,6 +147,29 @@ pub fn Model.opener_must_roll(self) -> Bool {
   @unbanked <= @deficit and solver.can_get_ahead(self)
 }
 
+// The wobble that these dice put under each of the rival's rolls.
+pub fn wobbles_from(passed: [Int]) -> [Int; 5] {
+  var wobbles = [0; 5]
+  for at, die in passed.sorted().reversed() { wobbles[at % 5] += die }
+  wobbles
+}
+
+// Whether the last turn is lost if every die shows 1, however it's played.
+fn Model.loses_with_ones(self) -> Bool {
+  if @unbanked >= @deficit { return false }
+  @wobbles.is_empty()
+    or @moves(List.filled(@wobbles.size, 1)).all(((_, next)) => next.loses_with_ones())
+}
+
+// Whether an opener who has met is sure to lose by banking, and wins by rolling if it has the
+// luckiest dice and the rival has only ones. So rolling is certain to have the better chance.
+fn Model.opener_can_be_saved(self, passed: [Int]) -> Bool {
+  var solver = Solver()
+  lead = @unbanked + solver.ceiling(self) - @deficit
+  reply = Model { deficit: lead, wobbles: wobbles_from(passed), lean: 0, unbanked: 0 }
+  @unbanked < @deficit and reply.loses_with_ones()
+}
+
 // What a roll does to the chance of winning, from worst to best.
 pub type Effect = risks_a_win | risks_a_tie | only_loses | nothing | improves
 
@@ -169,10 +192,10 @@ fn Model.only_loses(self, gap: Int) -> Bool {
   not moves.is_empty() and moves.all(((step, next)) => step >= gap and solver.best(next).0 == 0)
 }
 
-// What a roll does on any turn, with the clowns `gap` paces apart.
-pub fn Model.effect_in(self, gap: Int, opens: Bool) -> Effect {
+// What a roll does on any turn, with the clowns `gap` paces apart and these dice passed so far.
+pub fn Model.effect_in(self, gap: Int, opens: Bool, passed: [Int]) -> Effect {
   if opens {
-    return if gap == 0 and @opener_must_roll() { :improves } else { :nothing }
+    return if gap == 0 and @opener_can_be_saved(passed) { :improves } else { :nothing }
   }
 
   if gap == 0 { return @effect() }

@@ -152,7 +152,9 @@ fn Referee.is_openers_turn(self) -> Bool { @turns[0] != @turns[1] }
 fn Referee.is_last_turn(self) -> Bool { @gap == 0 and not @is_openers_turn() }
 
 // What the next roll does to the chance of winning.
-fn Referee.effect(self) -> Effect { @model().effect_in(@gap, opens: @is_openers_turn()) }
+fn Referee.effect(self) -> Effect {
+  @model().effect_in(@gap, opens: @is_openers_turn(), passed: @passed)
+}
 
 fn Referee.model(self) -> Model {
   Model {
@@ -193,8 +195,7 @@ fn Referee.start_turn(edit self, line: Str) {
   @turns[Int(@is_yours)] += 1
   expect numbers(line)[0] == @turns[Int(@is_yours)]
   @is_done = false
-  @wobbles = [0; 5]
-  for at, die in @passed.sorted().reversed() { @wobbles[at % 5] += die }
+  @wobbles = model.wobbles_from(@passed)
   @passed.clear()
   @rolls = 0
   @lean = 0
@@ -243,8 +244,13 @@ fn Referee.check_move(self, line: Str) {
 
 // Checks a choice of Bobo's, or one that's hinted at. If both are as good, either will do.
 fn Referee.check_choice(self, will_roll: Bool) {
-  if not @is_last_turn() and @effect() != :nothing {
-    expect will_roll == (@effect() == :improves)
+  if @is_openers_turn() and @gap == 0 and @model().opener_must_roll() {
+    expect will_roll
+    return
+  }
+
+  if @gap > 0 and @effect() == :only_loses {
+    expect not will_roll
     return
   }
 
