@@ -41,7 +41,8 @@
   any other.
 - A roll is the best hope only if its chance of winning is above banking's. Where the two are equal, as
   when neither can win or tie, or a tie is risked at even odds, it's worded and ranked by applause.
-  For an opener who has met, a roll is the best hope if it could get ahead and banking wouldn't.
+- For an opener who has met, a roll is the best hope if banking would leave it behind, and rolling could
+  bring a lead that the rival can't make up with all ones, under the wobble that's been passed so far.
 - Quitting, or the end of the input, ends the show with no winner, prints the review and exits with 0.
   A bad option, or input that can't be read, exits with 2.
 - The seed is only shown after the show, since it would give the rolls away.

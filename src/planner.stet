@@ -209,13 +209,33 @@ pub fn gain_from_rolling(turn: Turn, aim: Goal) -> Worth uses nothing {
 fn getting_ahead(show: Game) -> Goal { :beat(show.deficit() + 1) }
 
 // Whether this is an opener who has met and isn't ahead, but could get ahead by rolling.
-pub fn is_openers_only_hope(show: Game) -> Bool uses nothing {
-  claim if result { show.gap() == 0 and show.turn.unbanked <= show.deficit() }
-
+fn must_roll_to_get_ahead(show: Game) -> Bool {
   show.turn.clown == show.opener
     and show.gap() == 0
     and show.turn.unbanked <= show.deficit()
     and gain_from_rolling(show.turn, getting_ahead(show)).winning > 0
+}
+
+// The most that rolls with these wobbles can earn if every die shows 1. More wobble never raises
+// it.
+fn applause_from_ones(wobbles: [Size], lean: Size = 0) -> Int {
+  if wobbles.is_empty() { return 0 }
+
+  earned = applause_by_lean(Stance { lean, wobble: wobbles[0] }, List.filled(wobbles.size, 1))
+  totals = earned.map((next_lean, now) => now + applause_from_ones(wobbles[1..], next_lean))
+  totals.max() else 0  // No move holds.
+}
+
+// Whether this is an opener who has met, and would lose by banking, but could roll to a lead that
+// an unlucky rival can't make up.
+pub fn is_openers_only_hope(show: Game) -> Bool uses nothing {
+  claim if result { show.gap() == 0 and show.turn.unbanked < show.deficit() }
+
+  turn = show.turn
+  if turn.clown != show.opener or show.gap() > 0 or turn.unbanked >= show.deficit() { return false }
+
+  reply = applause_from_ones(game.deal(turn.passed))
+  gain_from_rolling(turn, :beat(show.deficit() + reply + 1)).winning > 0
 }
 
 // Whether holding on after the next roll would force the clown who goes second to meet, with no
@@ -235,7 +255,7 @@ pub fn rolling_only_loses(show: Game) -> Bool uses nothing {
 }
 
 pub fn should_roll(show: Game) -> Bool uses nothing {
-  if is_openers_only_hope(show) { return true }
+  if must_roll_to_get_ahead(show) { return true }
   if rolling_only_loses(show) { return false }
   gain_from_rolling(show.turn, goal(show)) > Worth { winning: 0, applause: 0.0 }
 }

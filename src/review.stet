@@ -28,7 +28,8 @@ fn stakes(show: Game) -> Stakes {
     :sure_win => show.is_last_turn() and final_bank > rivals_bank
     :sure_tie => show.is_last_turn() and final_bank == rivals_bank
     :another_turn => show.turn.clown != show.opener and show.gap() > 0 and final_bank < rivals_bank
-    :only_hope => show.gap() == 0 and final_bank <= rivals_bank
+    :only_hope if show.is_last_turn() => final_bank <= rivals_bank
+    :only_hope => show.gap() == 0 and final_bank < rivals_bank
     :applause => true
   }
 
