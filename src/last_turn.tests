@@ -303,3 +303,55 @@ test "an opener who is level wasn't right to try, when banking had the better ch
   expect show.gap() == 0 and show.turn.unbanked == show.deficit()
   expect verdict_on(show).contains("average")
 }
+
+// Plays the rest of the turn as Bobo would, and every die that's still to come shows 1.
+fn Game.finish_with_ones(edit self) {
+  loop {
+    if not @turn.hand.is_empty() { _ = @play(planner.choose_move(self)) }
+    if @turn.dice_left == 0 or not planner.should_roll(self) { break }
+    if @roll(List.filled(@turn.dice_left, 1)) == :fell { return }
+  }
+
+  @bank()
+}
+
+test "a shorter step is taken when it's the only sure win" {
+  var show = Game.new(:you)
+  show.perform(6, [5])
+  show.bank()
+  show.stroll(23)
+  show.perform(1, [], [2])
+  show.bank()
+
+  // Bobo is 30 behind. The 5 would meet, for 20. A 4 earns 32, and then a safe roll has to meet.
+  _ = show.roll([5, 4, 2, 2, 2])
+  expect show.play(planner.choose_move(show)).applause == 32
+  show.finish_with_ones()
+  expect show.is_over and show.leader() == :bobo
+}
+
+// Returns the start of a turn of Bobo's on a still wire. It goes second, and leads by 6.
+fn bobo_just_ahead(gap: Int) -> Game {
+  var show = Game.new(:you)
+  show.stroll(1)
+  show.perform(6, [1])
+  show.bank()
+  show.stroll(20)
+  show.widen_lead(6, [])
+  show.perform(11 - gap)
+  show.bank()
+  show
+}
+
+test "a sure win that's several safe rolls away isn't given up for applause" {
+  var show = bobo_just_ahead(gap: each(7..=10))
+  _ = show.roll([6, 6, 5, 3, 2])
+  show.finish_with_ones()
+  expect show.is_over and show.leader() == :bobo
+}
+
+test "a safe roll that wins the show is made, even if it earns nothing" {
+  var show = bobo_just_ahead(gap: 5)
+  for _ in 0..4 { show.perform(1) }
+  expect planner.should_roll(show)
+}
