@@ -89,11 +89,13 @@ fn check_move(edit rng: random.Rng, take show: Game) {
   moves = model_of(show).moves(hand)
   endings = moves.filter(((step, _)) => step >= gap)
   best = endings.map(((_, next)) => solver.best(next)).max() else return
+  is_sure = solver.has_sure_win(model_of(show), gap, hand)
   _ = show.play(planner.choose_move(show))
   if show.gap() == 0 { expect solver.best(model_of(show)) == best }
 
-  // Given the choice, the clowns meet unless that's a sure loss.
-  expect (show.gap() == 0) == (endings == moves or best.0 > 0)
+  // Given the choice, the clowns meet unless that's a sure loss, or gives up a sure win.
+  expect (show.gap() == 0)
+    == if is_sure { best.0 == 2 * ways } else { endings == moves or best.0 > 0 }
 }
 
 test "a move that ends the show gives up no chance of winning" (seed: Int) {
@@ -354,4 +356,45 @@ test "a safe roll that wins the show is made, even if it earns nothing" {
   var show = bobo_just_ahead(gap: 5)
   for _ in 0..4 { show.perform(1) }
   expect planner.should_roll(show)
+}
+
+// Returns the start of a turn of the clown who goes second, with close scores and little wobble.
+fn draw_close_finish(edit rng: random.Rng) -> Game {
+  var show = Game.new(Clown.all[rng.below(2)])
+  for _ in Clown.all {
+    show.perform(3, [rng.between(1, 6)])
+    show.bank()
+  }
+
+  show.stroll(22)
+  show.perform(rng.between(1, 6), [], List.filled_by(rng.below(5), _ => rng.between(1, 3)))
+  show.perform(rng.between(1, 4))
+  show.bank()
+  show
+}
+
+// If the next roll brings a sure win, this plays the turn out as Bobo would, with poor dice.
+fn check_sure_win(edit rng: random.Rng, take show: Game) {
+  var solver = Solver()
+  loop {
+    hand: List<Face> = List.filled_by(show.turn.dice_left, _ => rng.between(1, rng.between(1, 6)))
+    if not solver.has_sure_win(model_of(show), show.gap(), hand) { return }
+
+    expect show.roll(hand) == :held
+    _ = show.play(planner.choose_move(show))
+    expect solver.is_sure_win(model_of(show), show.gap())
+    if show.turn.dice_left == 0 or not planner.should_roll(show) { break }
+  }
+
+  show.bank()
+  expect show.is_over and show.leader() == show.opener.rival()
+}
+
+test "a sure win is never given up, by a move or by a choice to roll or bank" (seed: Int) {
+  var rng = random.new(seed)
+  for rolls_made in 0..5 {
+    var show = draw_close_finish(edit rng)
+    for _ in 0..rolls_made { show.perform(1) }
+    check_sure_win(edit rng, show)
+  }
 }

@@ -78,6 +78,7 @@ pub type Solver {
   options: Map<(Int, Int), Frozen<List<(Int, List<(Int, Int)>)>>> = Map(),
   scores: Map<(Int, Int, Int), Score> = Map(),
   ceilings: Map<(Int, Int), Int> = Map(),
+  sure_wins: Map<(Int, Int, Int, Int), Bool> = Map(),
 }
 
 pub fn Solver.new() -> Solver { Solver {} }
@@ -116,6 +117,24 @@ pub fn Solver.rolling(edit self, model: Model) -> Score {
 
 pub fn Solver.best(edit self, model: Model) -> Score {
   if model.wobbles.is_empty() { model.banking() } else { max(model.banking(), @rolling(model)) }
+}
+
+// Whether the clown who goes second can meet the rival and bank a lead, whatever the dice do.
+pub fn Solver.is_sure_win(edit self, model: Model, gap: Int) -> Bool {
+  if gap <= 0 and model.unbanked > model.deficit { return true }
+  count = model.wobbles.size
+  if count == 0 { return false }
+
+  key = (count, model.lean, model.unbanked, gap)
+  if @sure_wins.get(key) is some(known) { return known }
+  is_sure = tallies[count].all((roll, _) => @has_sure_win(model, gap, roll))
+  @sure_wins[key] = is_sure
+  is_sure
+}
+
+// The same, with these dice in hand.
+pub fn Solver.has_sure_win(edit self, model: Model, gap: Int, hand: [Int]) -> Bool {
+  model.moves(hand).any(((step, next)) => @is_sure_win(next, gap - step))
 }
 
 // The most applause that the rest of the turn could add, with the luckiest dice.

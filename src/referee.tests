@@ -225,7 +225,7 @@ fn Referee.make_move(edit self, line: Str) {
   @rolls += 1
 }
 
-// Checks a move of Bobo's, or one that's hinted at, if the dice in hand could make the clowns meet.
+// Checks a move of Bobo's, or one that's hinted at, against the rules for the last round.
 fn Referee.check_move(self, line: Str) {
   moves = @model().moves(@hand)
   var solver = Solver(), after = copy self
@@ -236,15 +236,26 @@ fn Referee.check_move(self, line: Str) {
     return
   }
 
+  is_sure = solver.has_sure_win(@model(), @gap, @hand)
+  expect solver.is_sure_win(after.model(), after.gap) == is_sure
+
   endings = moves.filter(((step, _)) => step >= @gap)
   best = endings.map(((_, next)) => solver.best(next)).max() else return
-  expect after.is_last_turn() == (endings == moves or best.0 > 0)
+  expect after.is_last_turn()
+    == if is_sure { best.0 == 2 * ways } else { endings == moves or best.0 > 0 }
   if after.is_last_turn() { expect solver.best(after.model()) == best }
 }
 
 // Checks a choice of Bobo's, or one that's hinted at. If both are as good, either will do.
 fn Referee.check_choice(self, will_roll: Bool) {
-  if @is_openers_turn() and @gap == 0 and @model().opener_must_roll() {
+  var solver = Solver()
+  must_roll = if @is_openers_turn() {
+    @gap == 0 and @model().opener_must_roll()
+  } else {
+    @gap > 0 and solver.is_sure_win(@model(), @gap)
+  }
+
+  if must_roll {
     expect will_roll
     return
   }
@@ -255,7 +266,6 @@ fn Referee.check_choice(self, will_roll: Bool) {
   }
 
   now = if @is_last_turn() { @model() } else { @model().for_applause() }
-  var solver = Solver()
   expect solver.best(now) == if will_roll { solver.rolling(now) } else { now.banking() }
 }
 
