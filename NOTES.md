@@ -1,8 +1,6 @@
 # Notes
 
 ## Open questions
-- **Is a "sure win" always a move that meets?** It's taken to be. In rare hands a shorter step is sure to
-  win too, because the next roll is safe and has to meet. Bobo doesn't look for those.
 - **Which is worse, of two rolls that each risk a sure win?** It's the one that gains less applause on
   average, as with any two gambles of one kind, even if the other was likelier to lose the show.
 
@@ -18,6 +16,8 @@
 8. Once the clowns have met, neither Bobo nor a hint gives up an opener's last chance of getting ahead.
 9. If I go second, no hint tells me to make a roll that could only fall, or end the show in a loss,
    when banking would give me another turn. Nor does Bobo make one.
+10. If the clown who goes second can end the show with a win in this turn, whatever the dice do, neither
+    Bobo nor a hint gives that up.
 
 ## Other rules
 - The wire is 150 paces long, and a step walks as many paces as its die shows. Clowns who have met step
@@ -31,6 +31,8 @@
 - Bobo states its chance of falling before each of its rolls, and when it declines one. Within
   README.md's rules for the last round, it plays for applause and wobble. On the last turn, of equal
   chances of winning it takes the most applause on average.
+- A sure win by meeting comes before one by stepping short. Of the short steps that are sure to win, Bobo
+  takes the one that earns most at once.
 - A hint is what Bobo would do, and costs nothing.
 - A gamble is a roll with applause to lose and some chance of falling. The boldest is the likeliest
   fall, and of equals the one with most to lose.

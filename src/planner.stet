@@ -254,8 +254,47 @@ pub fn rolling_only_loses(show: Game) -> Bool uses nothing {
     and gain_from_rolling(turn, :beat(show.deficit())).winning == 0
 }
 
+// What decides whether the clown who goes second can finish the show. Its lead counts the unbanked
+// applause.
+data Finish { count: DiceCount, lean: Size, lead: Int, gap: Size }
+
+fn Finish.of(show: Game) -> Finish {
+  turn = show.turn
+  Finish {
+    count: turn.dice_left,
+    lean: turn.lean,
+    lead: turn.unbanked - show.deficit(),
+    gap: show.gap(),
+  }
+}
+
+fn Finish.after(self, move: Move, feat: Feat) -> Finish {
+  Finish {
+    count: @count - 1,
+    lean: feat.lean,
+    lead: @lead + feat.applause,
+    gap: max(@gap - move.step, 0),
+  }
+}
+
+// Whether the clown can meet and bank a lead in this turn, whatever the dice do.
+fn Finish.is_sure_win(self, turn: Turn) -> Bool {
+  if @gap == 0 and @lead > 0 { return true }
+  if @count == 0 or @gap > @count { return false }  // Every step could be a 1.
+
+  stance = Stance { lean: @lean, wobble: turn.wobble(@count) }
+  distinct_rolls(@count).all((roll, _) => {
+    safe_moves(stance, roll).any(((move, feat)) => @after(move, feat).is_sure_win(turn))
+  })
+}
+
+// Whether banking would start another round, when rolling is sure to win this one.
+fn must_roll_to_finish(show: Game) -> Bool {
+  show.turn.clown != show.opener and show.gap() > 0 and Finish.of(show).is_sure_win(show.turn)
+}
+
 pub fn should_roll(show: Game) -> Bool uses nothing {
-  if must_roll_to_get_ahead(show) { return true }
+  if must_roll_to_get_ahead(show) or must_roll_to_finish(show) { return true }
   if rolling_only_loses(show) { return false }
   gain_from_rolling(show.turn, goal(show)) > Worth { winning: 0, applause: 0.0 }
 }
@@ -280,34 +319,40 @@ fn best_plan(turn: Turn, aim: Goal, moves: [(Move, Feat)]) -> Plan? {
 }
 
 // The opener plays for applause and wobble, but not with a move that gives up the show.
-fn openers_plan(show: Game, moves: [(Move, Feat)]) -> Plan? {
+fn openers_move(show: Game, moves: [(Move, Feat)]) -> Move? {
   var search = Search { turn: show.turn, goal: getting_ahead(show) }
   hopeful = moves.filter(((move, feat)) => move.step < show.gap() or search.after(feat).winning > 0)
 
-  best_plan(show.turn, :most_applause, if hopeful.is_empty() { moves } else { hopeful })
+  best_plan(show.turn, :most_applause, if hopeful.is_empty() { moves } else { hopeful })?.move
 }
 
 // The clown who goes second ends the show by meeting, and then plays to win.
-fn closers_plan(show: Game, moves: [(Move, Feat)]) -> Plan? {
+fn closers_move(show: Game, moves: [(Move, Feat)]) -> Move? {
   endings = moves.filter(((move, _)) => show.is_last_turn_after(move.step))
   others = moves.filter(((move, _)) => not show.is_last_turn_after(move.step))
 
-  // End the show unless that's a sure loss. In trials between computers, holding out for a better
-  // chance than that won fewer shows.
   ending = best_plan(show.turn, :beat(show.deficit()), endings)
-  if ending is some(plan) and plan.worth.winning > 0 { return plan }
+  if ending is some(plan) and plan.worth.winning == sure_win { return plan.move }
 
-  best_plan(show.turn, :most_applause, others) else ending
+  for (move, feat) in others.sorted_by(((_, feat)) => -feat.applause) {
+    if Finish.of(show).after(move, feat).is_sure_win(show.turn) { return move }
+  }
+
+  // Otherwise end the show, unless that's a sure loss. In trials between computers, holding out for
+  // a better chance than that won fewer shows.
+  if ending is some(plan) and plan.worth.winning > 0 { return plan.move }
+
+  (best_plan(show.turn, :most_applause, others) else ending)?.move
 }
 
 // Chooses jobs for the dice in hand.
 pub fn choose_move(show: Game) -> Move uses nothing {
   moves = safe_moves(show.turn.stance(), show.turn.hand)
   best = if show.turn.clown == show.opener {
-    openers_plan(show, moves)
+    openers_move(show, moves)
   } else {
-    closers_plan(show, moves)
+    closers_move(show, moves)
   }
 
-  best?.move else panic("dice that don't make a clown fall always allow a move")
+  best else panic("dice that don't make a clown fall always allow a move")
 }
