@@ -398,3 +398,17 @@ test "a sure win is never given up, by a move or by a choice to roll or bank" (s
     check_sure_win(edit rng, show)
   }
 }
+
+test "a 16% risk of losing a won show is worse than a 3% one, whatever their applause" {
+  var show = Game.new(:bobo)
+  show.stroll(24)
+  show.perform(6, [1], [6, 6, 6])
+  show.bank()
+  show.perform(6, [2])
+  show.perform(6)
+  rash = review.gamble(show, :held) else panic("the roll risks nothing")
+  show.perform(6, [1])
+  slight = review.gamble(show, :held) else panic("the roll risks nothing")
+  expect rash.gain > slight.gain and worst_story([slight]).contains("(about 3%)")
+  expect worst_story([rash, slight]).contains("(about 16%)")
+}

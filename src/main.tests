@@ -185,6 +185,18 @@ test "a roll that can only fall or lose the show is neither hinted nor praised" 
   })
 }
 
+test "of two rolls that risked a sure win, the likelier to lose it is the worst" with scenarios {
+  typed = "s3 l1 f11, r, s2 f11, r, s6 l41, r, s6, b, s6 l52 f3, r, s4 f31, r, s5 f22, b, s6 l1 f1,"
+    + " r, s6, r, s5 l4 f4, r, s6 l6 f321, r, s6 l6 f55, b, s5 l21 f41, r, s5 f2, r, s5 l1 f3, b,"
+    + " s5 l41 f4, r, s6 l5 f62, r, s6 f55, r"
+  with_tool(() => {
+    expect transcript("--seed 449", typed).contains("""
+      Your boldest gamble was also your worst:
+        In round 6 you risked 170 applause on 3 dice against a pull of 14.
+      """)
+  })
+}
+
 fn cup_for(seed: Int) -> SeededCup { SeededCup { rng: random.new(seed) } }
 
 // Whether these throws are spread over all the ways that they can land as fair dice would be. Their
