@@ -223,13 +223,14 @@ test "nobody rolls who could only fall, or meet and lose, and other rolls go by 
 }
 
 // A gamble, and what the model makes of it. The lower its rank, the worse it is.
-data Judged { gamble: Gamble, effect: Effect, rank: (Int, Int) }
+data Judged { gamble: Gamble, effect: Effect, rank: (Int, Int, Int) }
 
 fn judge(show: Game) -> Judged? {
   gamble = try review.gamble(show, :held)
   exact = model_of(show)
   effect = exact.effect_in(show.gap(), opens: show.opener == :you, passed: show.turn.passed)
-  Judged { gamble, effect, rank: (Int(effect), exact.gain()) }
+  points = if show.gap() == 0 and show.opener == :bobo { exact.points_gained() } else { 0 }
+  Judged { gamble, effect, rank: (Int(effect), points, exact.gain()) }
 }
 
 // The lines that the review has for the worst of these gambles.

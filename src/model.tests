@@ -221,6 +221,12 @@ pub fn Model.effect_in(self, gap: Int, opens: Bool, passed: [Int]) -> Effect {
   if @only_loses(gap) { :only_loses } else { :nothing }
 }
 
+// The points that a roll on the last turn gains over banking, added up over all the ways.
+pub fn Model.points_gained(self) -> Int {
+  var solver = Solver()
+  solver.rolling(self).0 - @banking().0
+}
+
 // The applause that a roll gains over banking, added up over all the ways.
 pub fn Model.gain(self) -> Int {
   var solver = Solver()

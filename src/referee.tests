@@ -82,7 +82,8 @@ data Bet {
   unbanked: Int,
   risk: Int,  // the chance of falling, in 7776ths
   effect: Effect,
-  gain: Int,  // the applause that it gains over banking, added up over all the model's ways
+  points: Int,  // what it adds to the chance of winning, if it's on the last turn
+  gain: Int,    // the applause that it gains over banking, added up over all the model's ways
   fell: Bool,
 }
 
@@ -174,6 +175,7 @@ fn Referee.bet(self) -> Bet {
     unbanked: @unbanked,
     risk: @risk(),
     effect: @effect(),
+    points: if @is_last_turn() { @model().points_gained() } else { 0 },
     gain: @model().gain(),
     fell: @hand.sum() < @pull(),
   }
@@ -338,9 +340,11 @@ fn Referee.check_review(self, heard: [Text]) {
   expect boldest is some(told)
     and @gambles.any(bet => (bet.risk, bet.unbanked) == most and bet.is_told_by(told))
 
-  least = @gambles.map(bet => (Int(bet.effect), bet.gain)).min()
+  least = @gambles.map(bet => (Int(bet.effect), bet.points, bet.gain)).min()
   expect worst is some(told)
-    and @gambles.any(bet => (Int(bet.effect), bet.gain) == least and bet.is_told_by(told))
+    and @gambles.any(
+      bet => (Int(bet.effect), bet.points, bet.gain) == least and bet.is_told_by(told)
+    )
 }
 
 // Checks all that was printed in a show.
