@@ -1,8 +1,7 @@
 # Notes
 
 ## Open questions
-- **Which is worse, of two rolls that each risk a sure win?** It's the one that gains less applause on
-  average, as with any two gambles of one kind, even if the other was likelier to lose the show.
+None.
 
 ## Rules that must always hold
 1. Every die I roll gets exactly one job, or goes to my rival as wobble.
@@ -40,7 +39,8 @@
   average, compared with banking.
 - Risking a sure win on the last turn is worse than any other gamble. Then comes risking a sure tie at
   bad odds, and then a roll that rule 9 forbids. A roll that was the best hope of winning is better than
-  any other.
+  any other. Of two of one kind on the last turn, the worse does less for the chance of winning, and
+  equals go by applause.
 - A roll is the best hope only if its chance of winning is above banking's. Where the two are equal, as
   when neither can win or tie, or a tie is risked at even odds, it's worded and ranked by applause.
 - For an opener who has met, a roll is the best hope if banking would leave it behind, and rolling could

@@ -16,9 +16,16 @@ pub data Gamble {
   unbanked: Size,
   falling: Chance,
   stakes: Stakes,
-  gain: F64,  // the applause that rolling gains over banking, on average
+  winning: Int = 0,  // on the last turn, what rolling adds to the planner's chance of winning
+  gain: F64,         // the applause that rolling gains over banking, on average
   landing: Landing,
 } where not gain.is_nan()
+
+// The chance of winning is only worked out on the last turn.
+fn chance_gained(show: Game) -> Int {
+  if not show.is_last_turn() { return 0 }
+  planner.gain_from_rolling(show.turn, :beat(show.deficit())).winning
+}
 
 fn stakes(show: Game) -> Stakes {
   // What the verdict says that banking would have done is true.
@@ -36,7 +43,7 @@ fn stakes(show: Game) -> Stakes {
   if planner.is_openers_only_hope(show) { return :only_hope }
   if planner.rolling_only_loses(show) { return :another_turn }
   if not show.is_last_turn() { return :applause }
-  gain = planner.gain_from_rolling(show.turn, :beat(show.deficit())).winning
+  gain = chance_gained(show)
   if gain > 0 { return :only_hope }
   if gain == 0 { return :applause }
   if show.turn.unbanked > show.deficit() { :sure_win } else { :sure_tie }
@@ -57,6 +64,7 @@ pub fn gamble(show: Game, landing: Landing) -> Gamble? {
       and taken.unbanked == show.turn.unbanked
       and taken.landing == landing
       and taken.stakes == stakes(show)
+      and taken.winning == chance_gained(show)
       and taken.falling.is_of_falling(pull, count)
   }
 
@@ -71,6 +79,7 @@ pub fn gamble(show: Game, landing: Landing) -> Gamble? {
     unbanked: turn.unbanked,
     falling,
     stakes: stakes(show),
+    winning: chance_gained(show),
     gain: planner.gain_from_rolling(turn, :most_applause).applause,
     landing,
   }
@@ -108,10 +117,14 @@ fn worst(gambles: [Gamble]) -> Gamble {
   claim gambles.has(result)
   claim every other in gambles {
     Int(result.stakes) <= Int(other.stakes)
-      and if other.stakes == result.stakes { result.gain <= other.gain }
+      and (if other.stakes == result.stakes { result.winning <= other.winning })
+      and if other.stakes == result.stakes and other.winning == result.winning {
+        result.gain <= other.gain
+      }
   }
 
-  gambles.min_by(other => (Int(other.stakes), other.gain)) else panic("there is a gamble")
+  gambles.min_by(other => (Int(other.stakes), other.winning, other.gain))
+    else panic("there is a gamble")
 }
 
 fn Gamble.verdict(self) -> Text {
