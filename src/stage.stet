@@ -84,6 +84,10 @@ fn play_bobos_move(edit show: Game) -> (Move, Feat) {
 }
 
 fn assign_dice(edit show: Game) {
+  // You choose the jobs for your dice, and Bobo for its own.
+  claim play_your_move.calls.size == Int((old show).turn.clown == :you)
+  claim play_bobos_move.calls.size == Int((old show).turn.clown == :bobo)
+
   before = copy show
   (move, feat) = match before.turn.clown {
     :you => play_your_move(edit show)
@@ -124,6 +128,13 @@ fn will_roll(show: Game) -> Bool {
 
   claim before narration.ask_to_roll(_, stated) {
     stated == odds.chance_of_falling(show.turn.stance(), show.turn.dice_left)
+  }
+
+  // Bobo tells you its chance, and what it then does, whenever it has dice left to roll.
+  claim if succeeds and show.turn.clown == :bobo and show.turn.dice_left > 0 {
+    last narration.bobo_decides(_, _, said) returned words
+      and said == result
+      and Player.tell(words) called
   }
 
   // Either clown has to make the first roll, and can't make a sixth. In between, you're asked.
@@ -213,6 +224,9 @@ pub fn perform(opener: Clown) {
 
   // Applause is only banked by a clown who has just chosen not to roll.
   claim before Game.bank(banking) { last will_roll(asked) returned false and asked == banking }
+
+  // The show goes on until it's over, unless you leave.
+  claim before narration.ending(ended) { ended.is_over or play_turn failed _ }
 
   // No other roll counts, or is reviewed. The review gets every gamble, even if you leave early.
   claim never uses Game.roll except [roll_dice]
