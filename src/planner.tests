@@ -1,4 +1,5 @@
 import random
+import ./model { Model, Solver, ways }
 
 fn is_near(a: F64, b: F64) -> Bool { (a - b).abs() < 1e-9 }
 
@@ -66,6 +67,53 @@ test "the computer plays for the gasp" {
   var show = Game.new(:bobo)
   _ = show.roll([6, 6, 1, 1, 1])
   expect show.play(choose_move(show)).is_gasp
+}
+
+// The most that a move with this hand can bring, in applause and 4 for each pip that it passes,
+// added up over all the model's ways.
+fn best_with_wobble(edit solver: Solver, now: Model, hand: [Int]) -> Int {
+  var best = 0
+  for choice in 1..2.pow(hand.size) {
+    var kept = List<Int>()
+    for at, die in hand {
+      if choice / 2.pow(at) % 2 == 1 { kept.push(die) }
+    }
+
+    for (_, next) in now.moves(kept) {
+      best = max(best, solver.best(next).1 + 4 * ways * (hand.sum() - kept.sum()))
+    }
+  }
+
+  best
+}
+
+fn applause_model(turn: Turn) -> Model {
+  wobbles = model.wobbles_from(turn.shaken_by)
+  Model {
+    deficit: 0,
+    wobbles: wobbles[5 - turn.dice_left..],
+    lean: turn.lean,
+    unbanked: turn.unbanked,
+  }.for_applause()
+}
+
+test "far from the meeting, each move is the best for applause and wobble together" {
+  var rng = random.new(each(1..=3)), show = Game.new(:bobo)
+  for _ in 0..4 {
+    var solver = Solver()
+    loop {
+      hand: List<Face> = List.filled_by(show.turn.dice_left, _ => rng.between(1, 6))
+      if show.roll(hand) == :fell { break }
+
+      best = best_with_wobble(edit solver, applause_model(show.turn), hand)
+      passed = show.play(choose_move(show)).leftovers
+      expect solver.best(applause_model(show.turn)).1 + 4 * ways * passed.sum() == best
+      if show.turn.dice_left == 0 {
+        show.bank()
+        break
+      }
+    }
+  }
 }
 
 // Plays a show in which "you" always lean with the smallest die that holds, and roll twice a turn.

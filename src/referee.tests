@@ -354,6 +354,11 @@ fn check_show(heard: [Text]) {
   for line in heard[start..] { referee.see(line) }
   expect referee.is_over
 
+  // The meeting and the last turn are each announced once.
+  for words in ["Honk!", "The last turn"] {
+    expect heard.count(line => line.starts_with(words)) == 1
+  }
+
   referee.check_review(heard)
   expect heard.all(line => line.size <= 80)
 }
