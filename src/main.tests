@@ -197,6 +197,21 @@ test "of two rolls that risked a sure win, the likelier to lose it is the worst"
   })
 }
 
+test "a tie that was risked at bad odds is the worst gamble" with scenarios {
+  typed = "s5 l3 f4, r, s5 l1 f4, r, s6 l1 f4, b, s5 l11 f5, r, s6 f3, r, s5 f3, b, s6 l5 f4, r,"
+    + " s6 l3 f43, b, s6 l6 f33, r, s6 f1, r, s4 f2, b, s6 l52 f5, r, s5 f32, r, s6 f32, r"
+  with_tool(() => {
+    printed = transcript("--seed 285", typed)
+    expect printed.contains("You 542, Bobo 738 | Bobo wins!")
+    expect printed.contains("""
+      Your boldest gamble was also your worst:
+        In round 5 you risked 196 applause on 2 dice against a pull of 8.
+        Your chance of falling was 7/12 (about 58%). You fell.
+        Banking would have tied the show, and the odds were against doing better.
+      """)
+  })
+}
+
 fn cup_for(seed: Int) -> SeededCup { SeededCup { rng: random.new(seed) } }
 
 // Whether these throws are spread over all the ways that they can land as fair dice would be. Their
