@@ -1,7 +1,11 @@
 # Notes
 
 ## Open questions
-None.
+- **Should an opener who has met play to win?** It rolls until it's ahead, and then plays for applause
+  and wobble. In about 1 show in 80 it banks a lead of 30 or less, which almost never lasts. The
+  alternative is to work out the rival's reply, for Bobo, the hints and the review.
+- **Should the opener have an edge?** With Bobo's play on both sides it wins about 55% of shows, since the
+  first turn has no wobble. The alternative is to start that turn with some.
 
 ## Rules that must always hold
 1. Every die I roll gets exactly one job, or goes to my rival as wobble.
@@ -25,11 +29,10 @@ None.
 - If more than five dice are passed, the deal starts again at the first roll. Wobble for rolls that
   aren't made is gone with the turn.
 - A turn's first roll is made without asking, and its fifth is banked without asking.
-- Equal banks are a tie. With Bobo's play on both sides, the opener wins about 55% of shows, since the
-  first turn has no wobble.
+- Equal banks are a tie.
 - Bobo states its chance of falling before each of its rolls, and when it declines one. Within
-  README.md's rules for the last round, it plays for applause and wobble. On the last turn, of equal
-  chances of winning it takes the most applause on average.
+  README.md's rules for the last round, it moves for applause and wobble, and rolls or banks for applause
+  alone. On the last turn, of equal chances of winning it takes the most applause on average.
 - A sure win by meeting comes before one by stepping short. Of the short steps that are sure to win, Bobo
   takes the one that earns most at once.
 - A hint is what Bobo would do, and costs nothing.
