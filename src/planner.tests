@@ -1,4 +1,5 @@
 import random
+import ./dice { Face }
 import ./model { Model, Solver, ways }
 
 fn is_near(a: F64, b: F64) -> Bool { (a - b).abs() < 1e-9 }
