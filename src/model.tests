@@ -69,7 +69,7 @@ fn tally(count: Int) -> Map<List<Int>, Int> {
   times
 }
 
-const tallies = List.filled_by(5, count => tally(count))
+const tallies = List.filled_by(6, count => tally(count))
 
 // Gives a Model's answers, and remembers them. All that it's asked has to be about one turn.
 pub type Solver {
@@ -171,6 +171,19 @@ pub fn wobbles_from(passed: [Int]) -> [Int; 5] {
   var wobbles = [0; 5]
   for at, die in passed.sorted().reversed() { wobbles[at % 5] += die }
   wobbles
+}
+
+// The points of a whole last turn, against this lead and these passed dice. They're added up over
+// the 7776 first rolls, as well as all the ways.
+pub fn last_turn_points(passed: [Int], lead: Int) -> Int {
+  start = Model { deficit: lead, wobbles: wobbles_from(passed), lean: 0, unbanked: 0 }
+  var solver = Solver(), points = 0
+  for roll, times in tallies[5] {
+    best = start.moves(roll).map(((_, next)) => solver.best(next)).max() else start.banking()
+    points += times * best.0
+  }
+
+  points
 }
 
 // Whether the last turn is lost if every die shows 1, however it's played.

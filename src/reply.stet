@@ -1,0 +1,88 @@
+// The last turn as the opener foresees it: the rival's chance of winning, with its best play. An
+// opener asks about thousands of leads and wobbles, so this search leaves applause out, and works
+// on tables that hold the answer for every lead.
+import ./balance { Stance }
+import ./dice { Pile }
+import ./game
+import ./odds { DiceCount }
+import ./possible { Prospect, prospects }
+
+// The ways that a roll of `count` dice, and all the turn's later rolls, can land.
+pub table ways(count: DiceCount) -> Size {
+  0 => 1
+  1 => 6
+  2 => 6 * 36
+  3 => 6 * 36 * 216
+  4 => 6 * 36 * 216 * 1296
+  5 => 6 * 36 * 216 * 1296 * 7776
+}
+
+// The rival's points with `count` dice to roll, by how far it's behind. A win is 2 points and a tie
+// is 1, and they're added up over all the ways, so nothing is rounded.
+data Table { count: DiceCount, points: List<Int> }
+
+fn Table.at(self, behind: Int) -> Int {
+  if behind < 0 { return 2 * ways(@count) }
+  @points.get(behind) else 0  // The list ends where no dice could catch up.
+}
+
+// Takes a move that earns this applause and leads to `next`, wherever that does better.
+simd fn Table.allow(edit self, applause: Size, next: Table) {
+  end = applause + next.points.size
+  @points.grow_to(end, 0)
+  @points[..applause].fill(2 * ways(@count))
+  edit best = @points[applause..end]
+  for behind, points in next.points { best[behind] = max(best[behind], points) }
+}
+
+fn Table.add(edit self, times: Size, other: Table) {
+  @points.grow_to(other.points.size, 0)
+  for behind, points in other.points { @points[behind] += times * points }
+}
+
+// Remembers what it has worked out, since many piles put the same wobble under the later rolls.
+pub type Reply {
+  prospects: Map<(DiceCount, Stance), Frozen<List<Prospect>>> = Map(),
+  tables: Map<(List<Size>, Size), Frozen<Table>> = Map(),
+  by_pile: Map<Pile, Frozen<Table>> = Map(),
+}
+
+pub fn Reply.new() -> Reply { Reply {} }
+
+// The table for a rival who may bank or roll, with a wobble for each roll that's left.
+fn Reply.choosing(edit self, wobbles: [Size], lean: Size) -> Frozen<Table> {
+  key = (copy wobbles, lean)
+  if @tables.get(key) is some(known) { return known }
+
+  count = wobbles.size
+  var total = Table { count, points: [0] }
+  if count > 0 {
+    // A fall loses, unless the banks are equal. For a rival who is level now, that's so just when
+    // it has earned nothing, and any lean would have earned something.
+    level_fall = if lean == 0 { ways(count - 1) } else { 0 }
+    stance = Stance { lean, wobble: wobbles[0] }
+    rolls =
+      copy @prospects.get_or_insert_by((count, stance), () => Frozen.of(prospects(stance, count)))
+    for roll in rolls {
+      var best = Table { count: count - 1, points: [level_fall] }
+      for next_lean, applause in roll.applause_by_lean {
+        best.allow(applause, @choosing(wobbles[1..], next_lean))
+      }
+
+      total.add(roll.orders, best)
+    }
+  }
+
+  total.points[0] = max(total.points[0], ways(count))  // A rival who is level can bank a tie.
+  @tables.get_or_insert(key, Frozen.of(total))
+}
+
+// The rival's points over all `ways(5)`, once the opener has ended its turn with this lead, and has
+// passed these dice. It has to make its first roll, but banking nothing would never be better.
+pub fn Reply.points(edit self, passed: Pile, lead: Int) -> Int uses nothing {
+  if @by_pile.get(passed) is some(known) { return known.at(lead) }
+
+  table = @choosing(game.deal(passed.dice()), 0)
+  @by_pile[passed] = table
+  table.at(lead)
+}
