@@ -212,6 +212,85 @@ test "a tie that was risked at bad odds is the worst gamble" with scenarios {
   })
 }
 
+// In each of these four shows you open, meet, ask for a hint and then roll.
+
+// Rolling has a 55.807% chance of winning, and banking 45.337%.
+fn openers_right_roll() -> Text {
+  typed = "s5 l5, r, s5, r, s6 l2 f1, b, s6 l32 f4, r, s6 f11, r, s5 f2, r,"
+    + " s6 l41 f21, r, s5 l33 f5, r, s5 f21, r, s6 f3, b, s6 l51 f33, r, s6 f3,"
+    + " r, s6 f2, b, s5 l33 f43, r, s6, r, s5 f1, h, r, q"
+  transcript("--seed 80 --first", typed)
+}
+
+// Rolling has 94.052%, and banking 99.503%.
+fn openers_wrong_roll() -> Text {
+  typed = "s6 l52 f1, r, s6 f4, r, s4 f3, b, s6 l5 f5, r, s6 f11, r, s4 f3, b, s6,"
+    + " r, s5 l21 f1, r, s4, r, s5, b, s3 f31, r, s6 l51 f4, r, s5 f4, b,"
+    + " s6 l51 f53, r, s5 f41, b, s5 l32 f4, r, s6, r, s5, h, r, q"
+  transcript("--seed 342 --first", typed)
+}
+
+// Rolling has 3.176%, and banking 0.051%.
+fn openers_long_shot() -> Text {
+  typed = "s6 l54 f3, r, s6 l3 f42, b, s6 l5 f5, r, s4 f42, r, s6 l5 f21, r,"
+    + " s6 l5 f6, b, s6 l5 f33, r, s5 f2, r, s5 f2, b, s6 l5 f211, r, s6 f21, r,"
+    + " s6 f2, b, s6 l5 f6, r, s4 l1 f43, h, r"
+  transcript("--seed 8 --first", typed)
+}
+
+// Rolling has 97.853%, and banking 97.874%.
+fn openers_close_call() -> Text {
+  typed = "s6 l33, r, s3 f3, r, s6, b, s5 l51 f43, r, s6 l1 f3, r, s6 l33 f2, r,"
+    + " s4 f22, r, s6 f2, b, s6 l22 f3, r, s5 f31, r, s4 f4, b, s6 l4 f21, r,"
+    + " s6 f2, r, s5 f1, b, s6, r, s6 l4 f4, r, s4 f4, h, r, q"
+  transcript("--seed 128 --first", typed)
+}
+
+test "an opener who has met is told to roll or bank by the chance of winning" with scenarios {
+  with_tool(() => {
+    expect hints(openers_right_roll()) == ["roll"]
+    expect hints(openers_wrong_roll()) == ["bank"]
+    expect hints(openers_long_shot()) == ["roll"]
+    expect hints(openers_close_call()) == ["bank"]
+  })
+}
+
+test "an opener who has met is told to pass dice, if that wins more often" with scenarios {
+  typed = "s6 l6, r, s6, r, s6 l5 f5, b, s6 l21 f2, r, s4 f2, r, s5, r, s4, b,"
+    + " s4 f1, r, s5 l2, r, s6 l1, r, s6 l2, b, s3, r, s6 l31, r, s5, r, s6, b,"
+    + " s4 l1 f3, r, s4 f3, r, h, q"
+  with_tool(() => {
+    // You hold [5 5 5]. Passing two has a 61.484% chance, and using them all 52.118%.
+    expect hints(transcript("--seed 274 --first", typed)) == ["step 5"]
+  })
+}
+
+test "Bobo rolls on from a slim lead after it opens the last round" with scenarios {
+  typed = "s6 l4 f32, r, s4 f3, r, s5 f2, b, s5 l3 f4, r, s4 f3, r, s5 f1, r, s5,"
+    + " b, s6 l4 f4, r, s6 f3, r, s5 f3, b, s6 l4 f4, r, s6 f21, r, s6 l3 f2, b,"
+    + " q"
+  with_tool(() => {
+    // Rolling has a 48.718% chance, and banking 168 has 31.742%.
+    (_, some(rest)) =
+      transcript("--seed 277", typed).cut_text("Honk!") else panic("they didn't meet")
+    expect rest.contains("With 2 dice, my chance of falling is 5/18 (about 28%). Hold my nose!")
+  })
+}
+
+test "Bobo banks a good lead after it opens the last round" with scenarios {
+  typed = "s6 l5 f3, r, s6 f2, r, s3 f3, r, s5, b, s6 l42 f4, r, s6 f21, r,"
+    + " s4 l1 f4, b, s6 l5 f332, r, s6 f332, b, s5 l3 f51, r, s6 l1 f3, r,"
+    + " s5 f2, b, q"
+  with_tool(() => {
+    // Rolling has an 83.031% chance, and banking 93.104%.
+    (_, some(rest)) =
+      transcript("--seed 53", typed).cut_text("Honk!") else panic("they didn't meet")
+    expect rest.contains("With 2 dice, my chance of falling is 1/6 (about 17%). Not for me.")
+    expect rest.contains("Bobo banks 170 applause.")
+    expect rest.contains("You need to bank 241 to win.")
+  })
+}
+
 fn cup_for(seed: Int) -> SeededCup { SeededCup { rng: random.new(seed) } }
 
 // Whether these throws are spread over all the ways that they can land as fair dice would be. Their
