@@ -4,6 +4,7 @@ import ./balance { Move }
 import ./dice { Face }
 import ./game { Clown, Game }
 import ./model { Effect, Model, Solver, ways }
+import ./opener_model { Opener, OpenerSolver, all_points }
 import ./planner
 import ./review { Gamble }
 
@@ -16,6 +17,8 @@ fn model_of(show: Game) -> Model {
     unbanked: turn.unbanked,
   }
 }
+
+fn opener_of(show: Game) -> Opener { Opener { turn: model_of(show), passed: show.turn.passed } }
 
 // Rolls the dice for this move, and sixes to flail with, and plays it.
 fn Game.perform(edit self, step: Face, lean: List<Face> = [], passed: List<Face> = []) {
@@ -59,6 +62,23 @@ fn draw_ending(
     for _ in 0..rng.below(6) { show.widen_lead(6, [rng.between(4, 6), rng.between(1, 6)]) }
   }
 
+  draw_approach(edit rng, show, gap, dice_left)
+}
+
+// Returns the turn of an opener who has met. It may be behind, or too far ahead to be caught.
+fn draw_openers_finish(edit rng: random.Rng, clown: Clown, dice_left: Int) -> Game {
+  var show = Game.new(clown)
+  for _ in 0..[0, rng.below(6), rng.below(15)][rng.below(3)] {
+    show.widen_lead(6, [6, rng.between(1, 6)])
+  }
+
+  show.stroll(1)
+  show.widen_lead(rng.between(1, 6), [rng.between(1, 6), rng.between(1, 6)])
+  draw_approach(edit rng, show, gap: 0, dice_left)
+}
+
+// Walks on from the start of one clown's turn, and returns a turn of the other's.
+fn draw_approach(edit rng: random.Rng, take show: Game, gap: Int, dice_left: Int) -> Game {
   steps: List<Face> = List.filled_by(5 - dice_left, _ => rng.between(3, 6))
   while show.gap() - steps.sum() - gap > 6 { show.widen_lead(5, []) }
   passed: List<Face> = List.filled_by(rng.below(5), _ => rng.between(1, 3))
@@ -66,8 +86,8 @@ fn draw_ending(
   show.bank()
 
   for at, step in steps {
-    // What an opener passes decides how much the rival is sure to earn.
-    spare: List<Face> = if opens and at < 3 and rng.below(2) == 0 {
+    // What an opener passes shakes the last turn.
+    spare: List<Face> = if show.turn.clown == show.opener and at < 3 and rng.below(2) == 0 {
       [rng.between(1, 6)]
     } else {
       []
@@ -176,23 +196,57 @@ test "the search finds a roll's exact chance of winning, with up to four dice" (
   }
 }
 
-test "an opener who has met only banks without a lead if no roll could bring one" (seed: Int) {
-  var rng = random.new(seed)
-  for dice_left in [1, 1, 1, 2, 2, 2, 3, 4] {
-    show = draw_ending(edit rng, Clown.all[rng.below(2)], gap: 0, dice_left, opens: true)
-    exact = model_of(show)
-    if exact.opener_must_roll() {
-      expect planner.should_roll(show)
-    } else if exact.gain() != 0 {
-      expect planner.should_roll(show) == (exact.gain() > 0)
-    }
+// Plays the turn out, and checks each choice and move that Bobo or a hint would make. It rolls on
+// even where they would bank.
+fn check_openers_finish(edit rng: random.Rng, dice_left: Int) {
+  var show = draw_openers_finish(edit rng, Clown.all[rng.below(2)], dice_left)
+  var solver = OpenerSolver()
+  while show.turn.dice_left > 0 {
+    expect planner.should_roll(show) == solver.should_roll(opener_of(show))
+    hand: List<Face> = List.filled_by(show.turn.dice_left, _ => rng.between(1, 6))
+    if show.roll(hand) == :fell { return }
+
+    best = solver.best_with(opener_of(show), hand)
+    _ = show.play(planner.choose_move(show))
+    expect solver.best(opener_of(show)) == best
   }
 }
 
-test "an opener's move only leaves it sure not to win if every move would" (seed: Int) {
+test "an opener who has met gives up no chance of winning, and then no applause" (seed: Int) {
+  var rng = random.new(seed)
+  check_openers_finish(edit rng, dice_left: rng.between(2, 3))
+}
+
+test "nor does one who meets with its first move" {
+  var rng = random.new(each(1..=6))
+  check_openers_finish(edit rng, dice_left: 4)
+}
+
+// Otherwise, those tests would say little about playing to win.
+test "many of the drawn openers could still win or lose" {
+  var rng = random.new(1), open = 0
+  for _ in 0..20 {
+    var solver = OpenerSolver()
+    points = solver.best(opener_of(draw_openers_finish(edit rng, :bobo, dice_left: 2))).0
+    if all_points / 100 < points < all_points - all_points / 100 { open += 1 }
+  }
+
+  expect open >= 8
+}
+
+test "an opener who has met banks, if rolling changes neither its chance nor its applause" {
+  var show = Game.new(:bobo)
+  show.stroll(23)
+  show.perform(6, [1])
+  show.bank()
+  for _ in 0..4 { show.perform(6) }
+  expect show.gap() == 0 and not planner.should_roll(show)
+}
+
+test "an opener's move that meets only rules out getting ahead if every move would" (seed: Int) {
   var rng = random.new(seed)
   for dice_left in [2, 2, 2, 2, 3, 3, 3, 4] {
-    gap = [0, rng.between(1, 6)][rng.below(2)]
+    gap = rng.between(1, 6)
     var show = draw_ending(edit rng, Clown.all[rng.below(2)], gap, dice_left, opens: true)
     hand: List<Face> = List.filled_by(dice_left, _ => rng.between(1, 6))
     if show.roll(hand) == :fell { continue }

@@ -18,7 +18,7 @@ pub fn Model.banking(self) -> Score {
 pub fn Model.for_applause(self) -> Model { Model { ..self, deficit: -1 } }
 
 // Returns the step of each move that holds, and where the move leads.
-pub fn Model.moves(self, roll: [Int]) -> List<(Int, Model)> {
+pub fn Model.moves(self, roll: [Int], may_pass: Bool = true) -> List<(Int, Model)> {
   var moves = List<(Int, Model)>()
   for jobs in 0..4.pow(roll.size) {
     var pips = [0, 0, 0, 0], steps = 0  // by job: step, lean, flail and pass
@@ -30,7 +30,7 @@ pub fn Model.moves(self, roll: [Int]) -> List<(Int, Model)> {
 
     lean = @lean + pips[1]
     spare = pips[0] + pips[2] - lean - @wobbles[0]
-    if steps != 1 or spare < 0 { continue }
+    if steps != 1 or spare < 0 or (pips[3] > 0 and not may_pass) { continue }
     unbanked = @unbanked + lean * pips[0] * if spare == 0 { 2 } else { 1 }
     moves.push_unique(
       (pips[0], Model { deficit: @deficit, wobbles: @wobbles[1..], lean, unbanked })
@@ -69,7 +69,7 @@ fn tally(count: Int) -> Map<List<Int>, Int> {
   times
 }
 
-const tallies = List.filled_by(6, count => tally(count))
+pub const tallies = List.filled_by(6, count => tally(count))
 
 // Gives a Model's answers, and remembers them. All that it's asked has to be about one turn.
 pub type Solver {
@@ -158,12 +158,6 @@ fn Solver.ceiling(edit self, model: Model) -> Int {
 // met can't win, since the rival's bank never goes down.
 pub fn Solver.can_get_ahead(edit self, model: Model) -> Bool {
   model.unbanked + @ceiling(model) > model.deficit
-}
-
-// Whether an opener who has met can't win by banking, and could get ahead by rolling.
-pub fn Model.opener_must_roll(self) -> Bool {
-  var solver = Solver()
-  @unbanked <= @deficit and solver.can_get_ahead(self)
 }
 
 // The wobble that these dice put under each of the rival's rolls.

@@ -5,6 +5,7 @@ import ./dice { Face }
 import ./game { Clown }
 import ./model { Effect, Model, Solver, ways }
 import ./odds { DiceCount }
+import ./opener_model { Opener, OpenerSolver }
 import ./stage { Cup, Player }
 
 type FairCup { rng: random.Rng }
@@ -131,6 +132,7 @@ type Referee {
   lost: Int = 0,
   is_done: Bool = false,  // The turn has ended, in a bank or a fall.
   is_over: Bool = false,
+  openers_solver: OpenerSolver = OpenerSolver(),
 }
 
 fn Referee.pull(self) -> Int { @lean + @wobbles[@rolls] }
@@ -151,6 +153,10 @@ fn Referee.is_openers_turn(self) -> Bool { @turns[0] != @turns[1] }
 
 // The clowns have met, and this turn makes their turns equal.
 fn Referee.is_last_turn(self) -> Bool { @gap == 0 and not @is_openers_turn() }
+
+fn Referee.has_opener_met(self) -> Bool { @gap == 0 and @is_openers_turn() }
+
+fn Referee.opener(self) -> Opener { Opener { turn: @model(), passed: @passed.sorted() } }
 
 // What the next roll does to the chance of winning.
 fn Referee.effect(self) -> Effect {
@@ -208,7 +214,6 @@ fn Referee.see_move(edit self, line: Str) {
   used = job(line, "step") + job(line, "lean") + job(line, "flail")
   expect (used + bracketed(line)).sorted() == @hand.sorted()
   @make_move(line)
-  @passed.extend(bracketed(line))
 }
 
 fn Referee.make_move(edit self, line: Str) {
@@ -223,15 +228,25 @@ fn Referee.make_move(edit self, line: Str) {
   @sums.push(earned)
   @unbanked += earned
   @gap = max(@gap - step[0], 0)
+  for die in step + lean + flail {
+    _ = @hand.remove(@hand.find(die) else panic("that die wasn't rolled"))
+  }
+
+  @passed.extend(@hand)
   @hand.clear()
   @rolls += 1
 }
 
 // Checks a move of Bobo's, or one that's hinted at, against the rules for the last round.
-fn Referee.check_move(self, line: Str) {
+fn Referee.check_move(edit self, line: Str) {
   moves = @model().moves(@hand)
   var solver = Solver(), after = copy self
   after.make_move(line)
+  if @has_opener_met() {
+    expect @openers_solver.best(after.opener()) == @openers_solver.best_with(@opener(), @hand)
+    return
+  }
+
   if @is_openers_turn() {
     has_hope = moves.any(((step, next)) => step < @gap or solver.can_get_ahead(next))
     expect (after.gap > 0 or solver.can_get_ahead(after.model())) == has_hope
@@ -248,16 +263,15 @@ fn Referee.check_move(self, line: Str) {
   if after.is_last_turn() { expect solver.best(after.model()) == best }
 }
 
-// Checks a choice of Bobo's, or one that's hinted at. If both are as good, either will do.
-fn Referee.check_choice(self, will_roll: Bool) {
-  var solver = Solver()
-  must_roll = if @is_openers_turn() {
-    @gap == 0 and @model().opener_must_roll()
-  } else {
-    @gap > 0 and solver.is_sure_win(@model(), @gap)
+// Checks a choice of Bobo's, or one that's hinted at.
+fn Referee.check_choice(edit self, will_roll: Bool) {
+  if @has_opener_met() {
+    expect will_roll == @openers_solver.should_roll(@opener())
+    return
   }
 
-  if must_roll {
+  var solver = Solver()
+  if not @is_openers_turn() and @gap > 0 and solver.is_sure_win(@model(), @gap) {
     expect will_roll
     return
   }
@@ -267,6 +281,7 @@ fn Referee.check_choice(self, will_roll: Bool) {
     return
   }
 
+  // If both are as good, either will do.
   now = if @is_last_turn() { @model() } else { @model().for_applause() }
   expect solver.best(now) == if will_roll { solver.rolling(now) } else { now.banking() }
 }
