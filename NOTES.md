@@ -1,22 +1,19 @@
 # Notes
 
 ## Open questions
-- **Should an opener who has met play to win?** It rolls until it's ahead, and then plays for applause
-  and wobble. In about 1 show in 80 it banks a lead of 30 or less, which almost never lasts. The
-  alternative is to work out the rival's reply, for Bobo, the hints and the review.
-- **Should the opener have an edge?** With Bobo's play on both sides it wins about 55% of shows, since the
-  first turn has no wobble. The alternative is to start that turn with some.
+None.
 
 ## Rules that must always hold
 1. Every die I roll gets exactly one job, or goes to my rival as wobble.
 2. A fall costs me only the applause that I haven't banked.
 3. I fall only when no use of my dice could have held me up. A slip of the keyboard costs nothing.
 4. The chance of falling that the computer states is the exact fraction.
-5. The computer never sees a roll early, and plays by the same rules as I do.
+5. The computer never sees a roll early, even to work out my reply, and plays by the same rules as I do.
 6. The review is about gambles that I really took, and none was bolder or worse than those it shows.
 7. On the last turn, including the move that makes it the last, neither Bobo nor a hint gives up a
    chance of winning for applause or wobble.
-8. Once the clowns have met, neither Bobo nor a hint gives up an opener's last chance of getting ahead.
+8. Once the clowns have met, neither Bobo nor a hint gives up any chance of winning, whichever clown
+   opened.
 9. If I go second, no hint tells me to make a roll that could only fall, or end the show in a loss,
    when banking would give me another turn. Nor does Bobo make one.
 10. If the clown who goes second can end the show with a win in this turn, whatever the dice do, neither
@@ -32,7 +29,8 @@
 - Equal banks are a tie.
 - Bobo states its chance of falling before each of its rolls, and when it declines one. Within
   README.md's rules for the last round, it moves for applause and wobble, and rolls or banks for applause
-  alone. On the last turn, of equal chances of winning it takes the most applause on average.
+  alone. When it plays to win, of equal chances it takes the most applause on average, and if rolling and
+  banking are still equal, it banks.
 - A sure win by meeting comes before one by stepping short. Of the short steps that are sure to win, Bobo
   takes the one that earns most at once.
 - A hint is what Bobo would do, and costs nothing.

@@ -131,6 +131,9 @@ pub fn Game.is_last_turn_after(self, paces: Size) -> Bool {
   paces >= @gap() and @turn.clown != @opener
 }
 
+// The clowns have met, and only the rival's turn is left after this one.
+pub fn Game.is_openers_last_turn(self) -> Bool { @gap() == 0 and @turn.clown == @opener }
+
 // How far the bank of the clown whose turn it is lies behind the rival's.
 pub fn Game.deficit(self) -> Int {
   @standing(@turn.clown.rival()).banked - @standing(@turn.clown).banked

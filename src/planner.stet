@@ -3,6 +3,7 @@
 import ./balance { Feat, Move, Stance }
 import ./game { Game, Turn }
 import ./odds { DiceCount }
+import ./opener
 import ./possible { Prospect, applause_by_lean, distinct_rolls, prospects, safe_moves }
 
 // What a passed pip is worth, in applause. In trials between computers, 4 and 5 beat both lower and
@@ -129,18 +130,6 @@ pub fn gain_from_rolling(turn: Turn, aim: Goal) -> Worth uses nothing {
   }
 }
 
-// An opener who has met can't win without ending the turn ahead, since no bank ever goes down. This
-// goal has a chance just when that's possible. It isn't worth maximizing, as the rival plays next.
-fn getting_ahead(show: Game) -> Goal { :beat(show.deficit() + 1) }
-
-// Whether this is an opener who has met and isn't ahead, but could get ahead by rolling.
-fn must_roll_to_get_ahead(show: Game) -> Bool {
-  show.turn.clown == show.opener
-    and show.gap() == 0
-    and show.turn.unbanked <= show.deficit()
-    and gain_from_rolling(show.turn, getting_ahead(show)).winning > 0
-}
-
 // The most that rolls with these wobbles can earn if every die shows 1. More wobble never raises
 // it.
 fn applause_from_ones(wobbles: [Size], lean: Size = 0) -> Int {
@@ -219,7 +208,8 @@ fn must_roll_to_finish(show: Game) -> Bool {
 }
 
 pub fn should_roll(show: Game) -> Bool uses nothing {
-  if must_roll_to_get_ahead(show) or must_roll_to_finish(show) { return true }
+  if show.is_openers_last_turn() { return opener.should_roll(show) }
+  if must_roll_to_finish(show) { return true }
   if rolling_only_loses(show) { return false }
   gain_from_rolling(show.turn, goal(show)) > Worth { winning: 0, applause: 0.0 }
 }
@@ -243,9 +233,10 @@ fn best_plan(turn: Turn, aim: Goal, moves: [(Move, Feat)]) -> Plan? {
   plans.max_by(plan => plan.worth)
 }
 
-// The opener plays for applause and wobble, but not with a move that gives up the show.
+// Until it has met, the opener plays for applause and wobble. But it can't win without ending the
+// turn ahead, so it avoids meeting with a move that rules that out.
 fn openers_move(show: Game, moves: [(Move, Feat)]) -> Move? {
-  var search = Search { turn: show.turn, goal: getting_ahead(show) }
+  var search = Search { turn: show.turn, goal: :beat(show.deficit() + 1) }
   hopeful = moves.filter(((move, feat)) => move.step < show.gap() or search.after(feat).winning > 0)
 
   best_plan(show.turn, :most_applause, if hopeful.is_empty() { moves } else { hopeful })?.move
@@ -273,7 +264,9 @@ fn closers_move(show: Game, moves: [(Move, Feat)]) -> Move? {
 // Chooses jobs for the dice in hand.
 pub fn choose_move(show: Game) -> Move uses nothing {
   moves = safe_moves(show.turn.stance(), show.turn.hand)
-  best = if show.turn.clown == show.opener {
+  best = if show.is_openers_last_turn() {
+    opener.best_move(show, moves)
+  } else if show.turn.clown == show.opener {
     openers_move(show, moves)
   } else {
     closers_move(show, moves)
