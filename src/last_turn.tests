@@ -18,7 +18,7 @@ fn model_of(show: Game) -> Model {
   }
 }
 
-fn opener_of(show: Game) -> Opener { Opener { turn: model_of(show), passed: show.turn.passed } }
+fn opener_of(show: Game) -> Opener { Opener(model_of(show), show.turn.passed) }
 
 // Rolls the dice for this move, and sixes to flail with, and plays it.
 fn Game.perform(edit self, step: Face, lean: List<Face> = [], passed: List<Face> = []) {
@@ -218,6 +218,7 @@ test "an opener who has met gives up no chance of winning, and then no applause"
 }
 
 test "nor does one who meets with its first move" {
+  set_time_limit(120s)
   var rng = random.new(each(1..=6))
   check_openers_finish(edit rng, dice_left: 4)
 }

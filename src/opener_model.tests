@@ -13,64 +13,81 @@ pub const all_points = i128(last_turn_points) * ways
 // Points and applause, each added up over all the ways.
 pub type OpenerScore = (i128, Int)
 
-pub data Opener { turn: Model, passed: List<Int> }
+pub data Opener { turn: Model, passed: Pile }
 
-// Returns where each move that holds leads. Any dice can be passed, if all the others have jobs.
-pub fn Opener.moves(self, roll: [Int]) -> List<Opener> {
-  var moves = List<Opener>()
+fn faces(dice: [Int]) -> List<Face> { dice.map(die => die) }
+
+pub fn Opener.new(turn: Model, passed: [Int]) -> Opener {
+  Opener { turn, passed: Pile.of(faces(passed)) }
+}
+
+// Returns where each move that holds leads, and the dice that it passes.
+fn moves(turn: Model, roll: [Int]) -> List<(Model, List<Face>)> {
+  var found = List<(Model, List<Face>)>()
   for choice in 0..2.pow(roll.size) {
-    var kept = List<Int>(), passed = copy @passed
+    var kept = List<Int>(), passed = List<Int>()
     for at, die in roll {
       if choice / 2.pow(at) % 2 == 1 { kept.push(die) } else { passed.push(die) }
     }
 
-    for (_, turn) in @turn.moves(kept, may_pass: false) {
-      moves.push_unique(Opener { turn, passed: passed.sorted() })
-    }
+    for (_, next) in turn.moves(kept, may_pass: false) { found.push_unique((next, faces(passed))) }
   }
 
-  moves
+  found
+}
+
+data Option { roll: List<Face>, times: Int, moves: List<(Model, List<Face>)> }
+
+// Every roll that could come next, with its moves as if nothing had been earned so far.
+fn options(turn: Model) -> List<Option> {
+  bare = Model { ..turn, unbanked: 0 }
+  tallies[turn.wobbles.size].map((roll, times) => {
+    Option { roll: faces(roll), times, moves: moves(bare, roll) }
+  })
 }
 
 // Remembers its answers. All that it's asked has to be about one turn.
 pub type OpenerSolver {
   reply: Reply = Reply(),
-
-  // For a lean and a roll, the moves of an opener who has earned and passed nothing.
-  moves: Map<(Int, List<Int>), Frozen<List<Opener>>> = Map(),
-  scores: Map<Opener, OpenerScore> = Map(),
+  options: Map<(Int, Int), Frozen<List<Option>>> = Map(),
+  scores: Map<(Int, Int, Int, Pile), OpenerScore> = Map(),
 }
 
 pub fn OpenerSolver.new() -> OpenerSolver { OpenerSolver {} }
 
 pub fn OpenerSolver.banking(edit self, now: Opener) -> OpenerScore {
-  passed: List<Face> = now.passed.map(die => die)
-  rivals = @reply.points(Pile.of(passed), now.turn.unbanked - now.turn.deficit)
+  rivals = @reply.points(now.passed, now.turn.unbanked - now.turn.deficit)
   (i128(last_turn_points - rivals) * ways, now.turn.unbanked * ways)
 }
 
 pub fn OpenerSolver.rolling(edit self, now: Opener) -> OpenerScore {
-  if @scores.get(now) is some(known) { return known }
-
   count = now.turn.wobbles.size
-  bare = Opener { turn: Model { ..now.turn, unbanked: 0 }, passed: [] }
-  var points: i128 = 0, applause = 0
-  for roll, times in tallies[count] {
-    moves = copy @moves.get_or_insert_by((now.turn.lean, roll), () => Frozen.of(bare.moves(roll)))
-    scores = moves.map(move => @best(Opener {
-      turn: Model { ..move.turn, unbanked: now.turn.unbanked + move.turn.unbanked },
-      passed: (copy now.passed + move.passed).sorted(),
-    }))
+  key = (count, now.turn.lean, now.turn.unbanked, now.passed)
+  if @scores.get(key) is some(known) { return known }
 
-    best =
-      scores.max() else @banking(Opener { turn: copy bare.turn, passed: copy now.passed + roll })
-    points += times * best.0
-    applause += times * best.1
+  rolls = copy @options.get_or_insert_by((count, now.turn.lean), () => Frozen.of(options(now.turn)))
+  var next = copy now, points: i128 = 0, applause = 0
+  _ = next.turn.wobbles.remove(0)
+  for option in rolls {
+    var best: OpenerScore? = none
+    for (after, passed) in option.moves {
+      next.turn.lean = after.lean
+      next.turn.unbanked = now.turn.unbanked + after.unbanked
+      next.passed = now.passed.plus(passed)
+      score = @best(next)
+      best = max(best else score, score)
+    }
+
+    next.turn.unbanked = 0
+    next.passed = now.passed.plus(option.roll)
+    outcome = best else @banking(next)  // No move holds, so it's a fall.
+    points += option.times * outcome.0
+    applause += option.times * outcome.1
   }
 
   expect points % 6.pow(count) == 0 and applause % 6.pow(count) == 0
   score = (points / 6.pow(count), applause / 6.pow(count))
-  @scores[now] = score
+  @scores[key] = score
   score
 }
 
@@ -80,7 +97,9 @@ pub fn OpenerSolver.best(edit self, now: Opener) -> OpenerScore {
 
 // The same, with these dice in hand. It's none for a fall.
 pub fn OpenerSolver.best_with(edit self, now: Opener, hand: [Int]) -> OpenerScore? {
-  now.moves(hand).map(next => @best(next)).max()
+  moves(now.turn, hand)
+    .map(((turn, passed)) => @best(Opener { turn, passed: now.passed.plus(passed) }))
+    .max()
 }
 
 pub fn OpenerSolver.should_roll(edit self, now: Opener) -> Bool { @rolling(now) > @banking(now) }

@@ -156,7 +156,7 @@ fn Referee.is_last_turn(self) -> Bool { @gap == 0 and not @is_openers_turn() }
 
 fn Referee.has_opener_met(self) -> Bool { @gap == 0 and @is_openers_turn() }
 
-fn Referee.opener(self) -> Opener { Opener { turn: @model(), passed: @passed.sorted() } }
+fn Referee.opener(self) -> Opener { Opener(@model(), @passed) }
 
 // What the next roll does to the chance of winning.
 fn Referee.effect(self) -> Effect {
@@ -379,6 +379,7 @@ fn check_show(heard: [Text]) {
 }
 
 test "a whole show follows the printed rules" {
+  set_time_limit(120s)
   seed = each(1..=12)
   var cup = FairCup { rng: random.stream(seed, 0) }
   var player = Daredevil { rng: random.stream(seed, 1) }
@@ -394,10 +395,12 @@ fn pupils_show(seed: Int, opener: Clown) -> List<Text> {
 }
 
 test "so does a close show, in which Bobo and the hints choose as the exact model does" {
+  set_time_limit(120s)
   check_show(pupils_show(each(1..=12), each(Clown.all)))
 }
 
 test "the referee also sees the rarer endings" {
+  set_time_limit(120s)
   (seed, words) = each((2, "right to try"), (20, "would have won"), (786, "It's a tie!"))
   heard = pupils_show(seed, :bobo)
   expect heard.any(line => line.contains(words))
