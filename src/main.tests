@@ -255,6 +255,56 @@ test "an opener who has met is told to roll or bank by the chance of winning" wi
   })
 }
 
+// The review's three lines on its "boldest" or "worst" gamble.
+fn story(printed: Str, title: Str) -> List<Text> {
+  lines = printed.lines()
+  heading = lines.find_where(line => line.starts_with("Your ") and line.contains(title))
+    else panic("there was no gamble")
+  [lines[heading + 1], lines[heading + 2], lines[heading + 3]]
+}
+
+test "the review praises an opener's roll that raised its chance of winning" with scenarios {
+  with_tool(() => {
+    printed = openers_right_roll()
+    (boldest, worst) = (story(printed, "boldest"), story(printed, "worst"))
+    expect boldest[0].starts_with("  In round 6 you risked 192 applause ")
+    expect boldest[2]
+      == "  Choosing to roll raised your chance of winning by 10.5 percentage points."
+    expect worst[0].starts_with("  In round 2 you risked 145 applause ")
+    expect worst[2] == "  A sound bet: on average it does 8.0 applause better than banking."
+  })
+}
+
+test "the review blames an opener's roll that cut its chance of winning" with scenarios {
+  with_tool(() => {
+    worst = story(openers_wrong_roll(), "worst")
+    expect worst[0].starts_with("  In round 6 you risked 160 applause ")
+    expect worst[2] == "  Choosing to roll cut your chance of winning by 5.5 percentage points."
+  })
+}
+
+test "an opener's long shot is praised, though it fell and lost the show" with scenarios {
+  with_tool(() => {
+    printed = openers_long_shot()
+    boldest = story(printed, "boldest")
+    expect printed.contains("Bobo wins!")
+    expect boldest[0].starts_with("  In round 6 you risked 108 applause ")
+    expect boldest[1].ends_with("You fell.")
+    expect boldest[2]
+      == "  Choosing to roll raised your chance of winning by 3.1 percentage points."
+    expect story(printed, "worst") != boldest
+  })
+}
+
+test "an opener's roll is blamed for a cut that's too small to print" with scenarios {
+  with_tool(() => {
+    worst = story(openers_close_call(), "worst")
+    expect worst[0].contains(" you risked 64 applause on 2 dice ")
+    expect worst[2]
+      == "  Choosing to roll cut your chance of winning by under 0.1 percentage points."
+  })
+}
+
 test "an opener who has met is told to pass dice, if that wins more often" with scenarios {
   typed = "s6 l6, r, s6, r, s6 l5 f5, b, s6 l21 f2, r, s4 f2, r, s5, r, s4, b,"
     + " s4 f1, r, s5 l2, r, s6 l1, r, s6 l2, b, s3, r, s6 l31, r, s5, r, s6, b,"
