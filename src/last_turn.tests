@@ -7,6 +7,7 @@ import ./model { Effect, Model, Solver, ways }
 import ./opener_model { Opener, OpenerSolver, all_points }
 import ./planner
 import ./review { Gamble }
+import ./ruling { Ruling }
 
 fn model_of(show: Game) -> Model {
   turn = show.turn
@@ -268,7 +269,7 @@ test "nobody rolls who could only fall, or meet and lose, and other rolls go by 
     for dice_left in [1, 2, rng.between(3, 4)] {
       show = draw_ending(edit rng, Clown.all[rng.below(2)], gap, dice_left)
       exact = model_of(show)
-      if exact.effect_in(gap, opens: false, passed: show.turn.passed) == :only_loses {
+      if exact.effect_in(gap) == :only_loses {
         expect not planner.should_roll(show)
       } else if exact.gain() != 0 {
         expect planner.should_roll(show) == (exact.gain() > 0)
@@ -277,15 +278,13 @@ test "nobody rolls who could only fall, or meet and lose, and other rolls go by 
   }
 }
 
-// A gamble, and what the model makes of it. The lower its rank, the worse it is.
-data Judged { gamble: Gamble, effect: Effect, rank: (Int, Int, Int) }
+data Judged { gamble: Gamble, ruling: Ruling }
 
 fn judge(show: Game) -> Judged? {
   gamble = try review.gamble(show, :held)
-  exact = model_of(show)
-  effect = exact.effect_in(show.gap(), opens: show.opener == :you, passed: show.turn.passed)
-  points = if show.gap() == 0 and show.opener == :bobo { exact.points_gained() } else { 0 }
-  Judged { gamble, effect, rank: (Int(effect), points, exact.gain()) }
+  var solver = OpenerSolver()
+  ruling = Ruling.on(edit solver, opener_of(show), show.gap(), opens: show.opener == :you)
+  Judged { gamble, ruling }
 }
 
 // The lines that the review has for the worst of these gambles.
@@ -293,32 +292,39 @@ fn worst_story(gambles: [Gamble]) -> Text {
   review.report(gambles).lines().last_items(3).join("\n")
 }
 
-test "the review praises only a better chance of winning, and blames the worse gamble" (seed: Int) {
-  var rng = random.new(seed), drawn = List<Judged>()
-  for _ in 0..80 {
-    gap = [0, 0, 9, rng.between(1, 6)][rng.below(4)]
-    show = draw_ending(edit rng, :you, gap, dice_left: rng.between(1, 2), opens: rng.below(3) == 0)
-    judged = judge(show) else continue
-    story = worst_story([judged.gamble])
-    expect story.contains(match judged.effect {
-      :risks_a_win => "would have won"
-      :risks_a_tie => "would have tied"
-      :only_loses => "could only lose"
-      :nothing => "average"
-      :improves => "right to try"
-    })
-
-    drawn.push(judged)
+fn check_verdicts(take drawn: List<Judged>) {
+  for judged in drawn {
+    expect judged.ruling.deserves(worst_story([judged.gamble]).lines()[2])
   }
 
   // Neighbors in rank are the hardest to tell apart.
-  drawn.sort_by(judged => judged.rank)
+  drawn.sort_by(judged => judged.ruling.rank())
   for at in 1..drawn.size {
-    if drawn[at - 1].rank == drawn[at].rank { continue }
+    if drawn[at - 1].ruling.rank() == drawn[at].ruling.rank() { continue }
     (worse, better) = (drawn[at - 1].gamble, drawn[at].gamble)
     expect worst_story([better, worse]) == worst_story([worse])
     expect worst_story([worse, better]) == worst_story([worse])
   }
+}
+
+test "the review praises only a better chance of winning, and blames the worse gamble" (seed: Int) {
+  var rng = random.new(seed)
+  shows = List.filled_by(80, _ => {
+    gap = [0, 0, 9, rng.between(1, 6)][rng.below(4)]
+    draw_ending(edit rng, :you, gap, dice_left: rng.between(1, 2), opens: rng.below(3) == 0)
+  })
+
+  check_verdicts(shows.filter_map(judge))
+}
+
+test "an opener who has met gets each of its five verdicts, and they rank in order" {
+  set_time_limit(120s)
+  var rng = random.new(each(1, 2))
+  shows = List.filled_by(60, _ => draw_openers_finish(edit rng, :you, rng.between(1, 3)))
+  drawn = shows.filter_map(judge)
+  expect Set.of(drawn.map(judged => judged.ruling.effect))
+    == Set.of([Effect.risks_a_win, :lowers, :nothing, :is_best_hope, :raises])
+  check_verdicts(drawn)
 }
 
 // Plays turns that walk six paces each, and earn nothing.
@@ -359,7 +365,7 @@ test "an opener who is level wasn't right to try, when banking had the better ch
   show.perform(6, [1], [6, 6, 6])
   for spare in [3, 2, 1] { show.perform(6, [], List.filled(spare, 6)) }
   expect show.gap() == 0 and show.turn.unbanked == show.deficit()
-  expect verdict_on(show).contains("average")
+  expect verdict_on(show).contains("cut your chance of winning by 2.7 percentage points")
 }
 
 // Plays the rest of the turn as Bobo would, and every die that's still to come shows 1.

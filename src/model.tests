@@ -180,30 +180,22 @@ pub fn last_turn_points(passed: [Int], lead: Int) -> Int {
   points
 }
 
-// Whether the last turn is lost if every die shows 1, however it's played.
-fn Model.loses_with_ones(self) -> Bool {
-  if @unbanked >= @deficit { return false }
-  @wobbles.is_empty()
-    or @moves(List.filled(@wobbles.size, 1)).all(((_, next)) => next.loses_with_ones())
+// What a roll does to the chance of winning. The lower its rank, the worse.
+pub table Effect | rank: Int {
+  risks_a_win    | 0
+  risks_a_tie    | 1
+  lowers         | 1
+  only_loses     | 2
+  nothing        | 3
+  is_best_hope   | 4
+  raises         | 4
 }
-
-// Whether an opener who has met is sure to lose by banking, and wins by rolling if it has the
-// luckiest dice and the rival has only ones. So rolling is certain to have the better chance.
-fn Model.opener_can_be_saved(self, passed: [Int]) -> Bool {
-  var solver = Solver()
-  lead = @unbanked + solver.ceiling(self) - @deficit
-  reply = Model { deficit: lead, wobbles: wobbles_from(passed), lean: 0, unbanked: 0 }
-  @unbanked < @deficit and reply.loses_with_ones()
-}
-
-// What a roll does to the chance of winning, from worst to best.
-pub type Effect = risks_a_win | risks_a_tie | only_loses | nothing | improves
 
 // What a roll does on the last turn.
 pub fn Model.effect(self) -> Effect {
   var solver = Solver()
   (rolling, banking) = (solver.rolling(self).0, @banking().0)
-  if rolling > banking { return :improves }
+  if rolling > banking { return :is_best_hope }
   if rolling == banking { return :nothing }
   if banking == ways { :risks_a_tie } else { :risks_a_win }
 }
@@ -218,12 +210,8 @@ fn Model.only_loses(self, gap: Int) -> Bool {
   not moves.is_empty() and moves.all(((step, next)) => step >= gap and solver.best(next).0 == 0)
 }
 
-// What a roll does on any turn, with the clowns `gap` paces apart and these dice passed so far.
-pub fn Model.effect_in(self, gap: Int, opens: Bool, passed: [Int]) -> Effect {
-  if opens {
-    return if gap == 0 and @opener_can_be_saved(passed) { :improves } else { :nothing }
-  }
-
+// What a roll does for the clown who goes second, with the clowns `gap` paces apart.
+pub fn Model.effect_in(self, gap: Int) -> Effect {
   if gap == 0 { return @effect() }
   if @only_loses(gap) { :only_loses } else { :nothing }
 }

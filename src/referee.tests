@@ -3,9 +3,10 @@
 import random
 import ./dice { Face }
 import ./game { Clown }
-import ./model { Effect, Model, Solver, ways }
+import ./model { Model, Solver, ways }
 import ./odds { DiceCount }
 import ./opener_model { Opener, OpenerSolver }
+import ./ruling { Ruling, numbers }
 import ./stage { Cup, Player }
 
 type FairCup { rng: random.Rng }
@@ -54,15 +55,6 @@ Pupil is Player {
 
 const whisper = "The ringmaster whispers: "
 
-fn numbers(text: Str) -> List<Int> {
-  var digits = ""
-  for c in text.bytes {
-    digits.push(if c.is_digit() { c } else { ' ' })
-  }
-
-  digits.words().filter_map(word => word.to_int())
-}
-
 fn bracketed(line: Str) -> List<Int> { numbers((line.cut('[').1 else "").cut(']').0) }
 
 // The dice that follow a word such as "lean", in a move.
@@ -82,9 +74,7 @@ data Bet {
   pull: Int,
   unbanked: Int,
   risk: Int,  // the chance of falling, in 7776ths
-  effect: Effect,
-  points: Int,  // what it adds to the chance of winning, if it's on the last turn
-  gain: Int,    // the applause that it gains over banking, added up over all the model's ways
+  ruling: Ruling,
   fell: Bool,
 }
 
@@ -93,27 +83,7 @@ fn Bet.is_told_by(self, story: [Str]) -> Bool {
   numbers(story[0]) == [@round, @unbanked, @dice, @pull]
     and stated_risk(story[1]) == @risk
     and story[1].ends_with(if @fell { "You fell." } else { "You held on!" })
-    and @deserves(story[2])
-}
-
-fn Bet.deserves(self, verdict: Str) -> Bool {
-  match @effect {
-    :risks_a_win => verdict.contains("would have won")
-    :risks_a_tie => verdict.contains("would have tied")
-    :only_loses => verdict.contains("could only lose")
-    :improves => verdict.contains("right to try")
-    :nothing =>
-      stated_tenths(verdict) is some(tenths) and 2 * (tenths * ways - 10 * @gain).abs() <= ways
-  }
-}
-
-// The gain that a verdict states, in tenths of applause.
-fn stated_tenths(verdict: Str) -> Int? {
-  if verdict.contains("about as well as banking") { return 0 }
-  [whole, tenth] = numbers(verdict) else return none
-  if verdict.contains("better than banking") { return 10 * whole + tenth }
-  if verdict.contains("worse than banking") { return -(10 * whole + tenth) }
-  none
+    and @ruling.deserves(story[2])
 }
 
 type Referee {
@@ -158,11 +128,6 @@ fn Referee.has_opener_met(self) -> Bool { @gap == 0 and @is_openers_turn() }
 
 fn Referee.opener(self) -> Opener { Opener(@model(), @passed) }
 
-// What the next roll does to the chance of winning.
-fn Referee.effect(self) -> Effect {
-  @model().effect_in(@gap, opens: @is_openers_turn(), passed: @passed)
-}
-
 fn Referee.model(self) -> Model {
   Model {
     deficit: @banked[Int(not @is_yours)] - @banked[Int(@is_yours)],
@@ -173,16 +138,14 @@ fn Referee.model(self) -> Model {
 }
 
 // Judges the roll that has just landed.
-fn Referee.bet(self) -> Bet {
+fn Referee.bet(edit self) -> Bet {
   Bet {
     round: @turns[1],
     dice: @hand.size,
     pull: @pull(),
     unbanked: @unbanked,
     risk: @risk(),
-    effect: @effect(),
-    points: if @is_last_turn() { @model().points_gained() } else { 0 },
-    gain: @model().gain(),
+    ruling: Ruling.on(edit @openers_solver, @opener(), @gap, opens: @is_openers_turn()),
     fell: @hand.sum() < @pull(),
   }
 }
@@ -276,7 +239,7 @@ fn Referee.check_choice(edit self, will_roll: Bool) {
     return
   }
 
-  if @gap > 0 and @effect() == :only_loses {
+  if not @is_openers_turn() and @gap > 0 and @model().effect_in(@gap) == :only_loses {
     expect not will_roll
     return
   }
@@ -355,11 +318,9 @@ fn Referee.check_review(self, heard: [Text]) {
   expect boldest is some(told)
     and @gambles.any(bet => (bet.risk, bet.unbanked) == most and bet.is_told_by(told))
 
-  least = @gambles.map(bet => (Int(bet.effect), bet.points, bet.gain)).min()
+  least = @gambles.map(bet => bet.ruling.rank()).min()
   expect worst is some(told)
-    and @gambles.any(
-      bet => (Int(bet.effect), bet.points, bet.gain) == least and bet.is_told_by(told)
-    )
+    and @gambles.any(bet => bet.ruling.rank() == least and bet.is_told_by(told))
 }
 
 // Checks all that was printed in a show.
