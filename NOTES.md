@@ -18,6 +18,8 @@ None.
    when banking would give me another turn. Nor does Bobo make one.
 10. If the clown who goes second can end the show with a win in this turn, whatever the dice do, neither
     Bobo nor a hint gives that up.
+11. Once we've met, no verdict blames a roll that raised my chance of winning, or praises one that
+    lowered it.
 
 ## Other rules
 - The wire is 150 paces long, and a step walks as many paces as its die shows. Clowns who have met step
@@ -38,14 +40,16 @@ None.
   fall, and of equals the one with most to lose.
 - The worst gamble is the worst decision, whatever the dice then did: the roll that was worth least on
   average, compared with banking.
-- Risking a sure win on the last turn is worse than any other gamble. Then comes risking a sure tie at
-  bad odds, and then a roll that rule 9 forbids. A roll that was the best hope of winning is better than
-  any other. Of two of one kind on the last turn, the worse does less for the chance of winning, and
-  equals go by applause.
-- A roll is the best hope only if its chance of winning is above banking's. Where the two are equal, as
-  when neither can win or tie, or a tie is risked at even odds, it's worded and ranked by applause.
-- For an opener who has met, a roll is the best hope if banking would leave it behind, and rolling could
-  bring a lead that the rival can't make up with all ones, under the wobble that's been passed so far.
+- If you go second, risking a sure win on the last turn is worse than any other gamble. Then comes
+  risking a sure tie at bad odds, and then a roll that rule 9 forbids. A roll that raised your chance on
+  the last turn was your best hope, and is better than any other.
+- If you open and have met, the verdict says that banking was sure to win, or else that it had no chance,
+  or else by how many percentage points the roll cut or raised your chance. That's rounded to one decimal
+  place, with a half going up, and is "under 0.1" in place of 0.0. Risking a sure win is worst, and then
+  any other cut. The rolls that raised your chance are best, and are all of one kind.
+- Once the clowns have met, a roll with the same chance of winning as banking is worded and ranked by
+  applause. Of two others of one kind, the worse does less for the chance of winning, and equals go by
+  applause.
 - Quitting, or the end of the input, ends the show with no winner, prints the review and exits with 0.
   A bad option, or input that can't be read, exits with 2.
 - The seed is only shown after the show, since it would give the rolls away.

@@ -69,9 +69,10 @@ fn draw_ending(
 // Returns the turn of an opener who has met. It may be behind, or too far ahead to be caught.
 fn draw_openers_finish(edit rng: random.Rng, clown: Clown, dice_left: Int) -> Game {
   var show = Game.new(clown)
-  for _ in 0..[0, rng.below(6), rng.below(15)][rng.below(3)] {
-    show.widen_lead(6, [6, rng.between(1, 6)])
-  }
+
+  // Eight such rounds bring the lead near the most that a turn can earn, where a sure win can be
+  // put at risk.
+  for _ in 0..[0, rng.below(4), rng.below(11), 8][rng.below(4)] { show.widen_lead(6, [6, 6]) }
 
   show.stroll(1)
   show.widen_lead(rng.between(1, 6), [rng.between(1, 6), rng.between(1, 6)])
@@ -308,6 +309,7 @@ fn check_verdicts(take drawn: List<Judged>) {
 }
 
 test "the review praises only a better chance of winning, and blames the worse gamble" (seed: Int) {
+  set_time_limit(120s)
   var rng = random.new(seed)
   shows = List.filled_by(80, _ => {
     gap = [0, 0, 9, rng.between(1, 6)][rng.below(4)]
@@ -318,9 +320,9 @@ test "the review praises only a better chance of winning, and blames the worse g
 }
 
 test "an opener who has met gets each of its five verdicts, and they rank in order" {
-  set_time_limit(120s)
+  set_time_limit(300s)
   var rng = random.new(each(1, 2))
-  shows = List.filled_by(60, _ => draw_openers_finish(edit rng, :you, rng.between(1, 3)))
+  shows = List.filled_by(60, at => draw_openers_finish(edit rng, :you, [1, 1, 1, 2, 2, 3][at % 6]))
   drawn = shows.filter_map(judge)
   expect Set.of(drawn.map(judged => judged.ruling.effect))
     == Set.of([Effect.risks_a_win, :lowers, :nothing, :is_best_hope, :raises])

@@ -92,6 +92,26 @@ fn Search.choosing(edit self, now: Position) -> Score {
   if now.count == 0 { banking } else { max(banking, @rolling(now)) }
 }
 
+// A chance of winning is counted in parts, so that it's exact. There are two for each way that two
+// turns' dice can land, and a tie gets one of them.
+pub const certain = 2 * i128(ways(max_dice)) * ways(max_dice)
+
+// The chance of winning that each choice gives, in parts of `certain`.
+pub data Chances { rolling: i128, banking: i128 }
+
+pub fn chances(show: Game) -> Chances uses nothing {
+  require show.is_openers_last_turn()
+  claim if result.banking == certain { show.turn.unbanked > show.deficit() }
+
+  var search = Search { show }
+  now = Position.of(show)
+  earlier_ways = ways(max_dice) / ways(now.count)
+  Chances {
+    rolling: earlier_ways * search.rolling(now).points,
+    banking: earlier_ways * search.ending(now).points,
+  }
+}
+
 pub fn should_roll(show: Game) -> Bool uses nothing {
   require show.is_openers_last_turn()
 

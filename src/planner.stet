@@ -3,8 +3,8 @@
 import ./balance { Feat, Move, Stance }
 import ./game { Game, Turn }
 import ./odds { DiceCount }
-import ./opener
-import ./possible { Prospect, applause_by_lean, distinct_rolls, prospects, safe_moves }
+import ./opener { Chances, certain }
+import ./possible { Prospect, distinct_rolls, prospects, safe_moves }
 
 // What a passed pip is worth, in applause. In trials between computers, 4 and 5 beat both lower and
 // higher values, and 4 gave the livelier show.
@@ -130,26 +130,21 @@ pub fn gain_from_rolling(turn: Turn, aim: Goal) -> Worth uses nothing {
   }
 }
 
-// The most that rolls with these wobbles can earn if every die shows 1. More wobble never raises
-// it.
-fn applause_from_ones(wobbles: [Size], lean: Size = 0) -> Int {
-  if wobbles.is_empty() { return 0 }
+// The chances of winning for either clown, once they have met.
+pub fn chances(show: Game) -> Chances uses nothing {
+  require show.gap() == 0, show.turn.dice_left > 0
 
-  earned = applause_by_lean(Stance { lean, wobble: wobbles[0] }, List.filled(wobbles.size, 1))
-  totals = earned.map((next_lean, now) => now + applause_from_ones(wobbles[1..], next_lean))
-  totals.max() else 0  // No move holds.
-}
+  spec lead = show.turn.unbanked - show.deficit()
+  claim if result.banking == certain { lead > 0 }
+  claim if show.is_last_turn() {
+    result.rolling <= certain and 2 * result.banking == certain * (lead.sign() + 1)
+  }
 
-// Whether this is an opener who has met, and would lose by banking, but could roll to a lead that
-// an unlucky rival can't make up.
-pub fn is_openers_only_hope(show: Game) -> Bool uses nothing {
-  claim if result { show.gap() == 0 and show.turn.unbanked < show.deficit() }
+  if show.is_openers_last_turn() { return opener.chances(show) }
 
-  turn = show.turn
-  if turn.clown != show.opener or show.gap() > 0 or turn.unbanked >= show.deficit() { return false }
-
-  reply = applause_from_ones(game.deal(turn.passed))
-  gain_from_rolling(turn, :beat(show.deficit() + reply + 1)).winning > 0
+  banking = goal(show).worth(show.turn.unbanked).winning
+  rolling = banking + gain_from_rolling(show.turn, goal(show)).winning
+  Chances { rolling: certain / sure_win * rolling, banking: certain / sure_win * banking }
 }
 
 // Whether holding on after the next roll would force the clown who goes second to meet, with no

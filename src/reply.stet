@@ -4,7 +4,7 @@
 import ./balance { Stance }
 import ./dice { Pile }
 import ./game
-import ./odds { DiceCount }
+import ./odds { DiceCount, max_dice }
 import ./possible { Prospect, prospects }
 
 // The ways that a roll of `count` dice, and all the turn's later rolls, can land.
@@ -24,6 +24,10 @@ data Table { count: DiceCount, points: List<Int> }
 fn Table.at(self, behind: Int) -> Int {
   if behind < 0 { return 2 * ways(@count) }
   @points.get(behind) else 0  // The list ends where no dice could catch up.
+}
+
+spec fn Table.can_bank_a_tie(self, count: Int) -> Bool {
+  @count == count and @points.size > 0 and @points[0] >= ways(@count)
 }
 
 // Takes a move that earns this applause and leads to `next`, wherever that does better.
@@ -46,11 +50,15 @@ pub type Reply {
   tables: Map<(List<Size>, Size), Frozen<Table>> = Map(),
   by_pile: Map<Pile, Frozen<Table>> = Map(),
 }
+  claim every key, table in @tables { table.can_bank_a_tie(key.0.size) }
+  claim every _, table in @by_pile { table.can_bank_a_tie(max_dice) }
 
 pub fn Reply.new() -> Reply { Reply {} }
 
 // The table for a rival who may bank or roll, with a wobble for each roll that's left.
 fn Reply.choosing(edit self, wobbles: [Size], lean: Size) -> Frozen<Table> {
+  claim result.can_bank_a_tie(wobbles.size)
+
   key = (copy wobbles, lean)
   if @tables.get(key) is some(known) { return known }
 
@@ -80,6 +88,10 @@ fn Reply.choosing(edit self, wobbles: [Size], lean: Size) -> Frozen<Table> {
 // The rival's points over all `ways(5)`, once the opener has ended its turn with this lead, and has
 // passed these dice. It has to make its first roll, but banking nothing would never be better.
 pub fn Reply.points(edit self, passed: Pile, lead: Int) -> Int uses nothing {
+  // A rival who is ahead has won, and one who is level has at least a tie.
+  claim if lead < 0 { result == 2 * ways(max_dice) }
+  claim if lead == 0 { result >= ways(max_dice) }
+
   if @by_pile.get(passed) is some(known) { return known.at(lead) }
 
   table = @choosing(game.deal(passed.dice()), 0)

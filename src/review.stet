@@ -2,11 +2,20 @@
 import ./game { Game, Landing }
 import ./narration
 import ./odds { Chance }
+import ./opener { certain }
 import ./planner
 
-// What a roll meant for the result of the show, from the worst kind of choice to the best. It's
+// What a roll meant for the result of the show. The lower its rank, the worse the choice. It's
 // :applause until the clowns have met, or are about to.
-type Stakes = sure_win | sure_tie | another_turn | applause | only_hope
+table Stakes    | rank: Int {
+  sure_win      | 0
+  sure_tie      | 1
+  worse_chance  | 1
+  another_turn  | 2
+  applause      | 3
+  only_hope     | 4
+  better_chance | 4
+}
 
 // A choice to roll again, with applause to lose and a chance of falling.
 pub data Gamble {
@@ -16,37 +25,59 @@ pub data Gamble {
   unbanked: Size,
   falling: Chance,
   stakes: Stakes,
-  winning: Int = 0,  // on the last turn, what rolling adds to the planner's chance of winning
-  gain: F64,         // the applause that rolling gains over banking, on average
+  winning: i128 = 0,  // once the clowns have met, what rolling adds to the chance of winning
+  gain: F64,          // the applause that rolling gains over banking, on average
   landing: Landing,
 } where not gain.is_nan()
 
-// The chance of winning is only worked out on the last turn.
-fn chance_gained(show: Game) -> Int {
-  if not show.is_last_turn() { return 0 }
-  planner.gain_from_rolling(show.turn, :beat(show.deficit())).winning
-}
+// Returns the stakes of the next roll, and what it adds to the chance of winning.
+fn judge(show: Game) -> (Stakes, i128) {
+  // Once the clowns have met, a roll is blamed just when it lowers the chance of winning, and is
+  // praised just when it raises it.
+  claim if show.gap() == 0 {
+    chances = planner.chances(show)
+    result.1 == chances.rolling - chances.banking and match result.0 {
+      :sure_win | :sure_tie | :worse_chance | :another_turn => chances.rolling < chances.banking
+      :applause => chances.rolling == chances.banking
+      :only_hope | :better_chance => chances.rolling > chances.banking
+    }
+  } else {
+    result.1 == 0
+  }
 
-fn stakes(show: Game) -> Stakes {
   // What the verdict says that banking would have done is true.
   spec final_bank = show.standing(show.turn.clown).banked + show.turn.unbanked
   spec rivals_bank = show.standing(show.turn.clown.rival()).banked
-  claim match result {
-    :sure_win => show.is_last_turn() and final_bank > rivals_bank
+  claim match result.0 {
+    :sure_win =>
+      show.gap() == 0 and final_bank > rivals_bank and planner.chances(show).banking == certain
     :sure_tie => show.is_last_turn() and final_bank == rivals_bank
     :another_turn => show.turn.clown != show.opener and show.gap() > 0 and final_bank < rivals_bank
     :only_hope if show.is_last_turn() => final_bank <= rivals_bank
-    :only_hope => show.gap() == 0 and final_bank < rivals_bank
+    :only_hope => show.gap() == 0 and planner.chances(show).banking == 0
+    :worse_chance | :better_chance => show.is_openers_last_turn()
     :applause => true
   }
 
-  if planner.is_openers_only_hope(show) { return :only_hope }
-  if planner.rolling_only_loses(show) { return :another_turn }
-  if not show.is_last_turn() { return :applause }
-  gain = chance_gained(show)
-  if gain > 0 { return :only_hope }
-  if gain == 0 { return :applause }
-  if show.turn.unbanked > show.deficit() { :sure_win } else { :sure_tie }
+  if show.gap() > 0 {
+    return (if planner.rolling_only_loses(show) { :another_turn } else { :applause }, 0)
+  }
+
+  chances = planner.chances(show)
+  winning = chances.rolling - chances.banking
+  stakes: Stakes = if winning == 0 {
+    :applause
+  } else if winning > 0 {
+    if show.is_last_turn() or chances.banking == 0 { :only_hope } else { :better_chance }
+  } else if chances.banking == certain {
+    :sure_win
+  } else if show.is_last_turn() {
+    :sure_tie
+  } else {
+    :worse_chance
+  }
+
+  (stakes, winning)
 }
 
 // `show` is the game as it was before the roll. Returns none if the roll risked nothing.
@@ -63,8 +94,7 @@ pub fn gamble(show: Game, landing: Landing) -> Gamble? {
       and taken.pull == pull
       and taken.unbanked == show.turn.unbanked
       and taken.landing == landing
-      and taken.stakes == stakes(show)
-      and taken.winning == chance_gained(show)
+      and (taken.stakes, taken.winning) == judge(show)
       and taken.falling.is_of_falling(pull, count)
   }
 
@@ -72,14 +102,15 @@ pub fn gamble(show: Game, landing: Landing) -> Gamble? {
   falling = odds.chance_of_falling(turn.stance(), turn.dice_left)
   if turn.unbanked == 0 or falling.numerator == 0 { return none }
 
+  (stakes, winning) = judge(show)
   Gamble {
     round: show.round,
     dice: turn.dice_left,
     pull: turn.stance().pull(),
     unbanked: turn.unbanked,
     falling,
-    stakes: stakes(show),
-    winning: chance_gained(show),
+    stakes,
+    winning,
     gain: planner.gain_from_rolling(turn, :most_applause).applause,
     landing,
   }
@@ -116,15 +147,22 @@ fn worst(gambles: [Gamble]) -> Gamble {
   require not gambles.is_empty()
   claim gambles.has(result)
   claim every other in gambles {
-    Int(result.stakes) <= Int(other.stakes)
-      and (if other.stakes == result.stakes { result.winning <= other.winning })
-      and if other.stakes == result.stakes and other.winning == result.winning {
+    result.stakes.rank <= other.stakes.rank
+      and (if other.stakes.rank == result.stakes.rank { result.winning <= other.winning })
+      and if other.stakes.rank == result.stakes.rank and other.winning == result.winning {
         result.gain <= other.gain
       }
   }
 
-  gambles.min_by(other => (Int(other.stakes), other.winning, other.gain))
+  gambles.min_by(other => (other.stakes.rank, other.winning, other.gain))
     else panic("there is a gamble")
+}
+
+// The size of a change in the chance of winning.
+fn percentage_points(change: i128) -> Text {
+  tenths = (1000 * change.abs() + certain / 2) / certain
+  amount = if tenths == 0 { "under 0.1" } else { "{tenths / 10}.{tenths % 10}" }
+  "{amount} percentage points"
 }
 
 fn Gamble.verdict(self) -> Text {
@@ -133,8 +171,11 @@ fn Gamble.verdict(self) -> Text {
   match @stakes {
     :sure_win => "Banking would have won you the show!"
     :sure_tie => "Banking would have tied the show, and the odds were against doing better."
+    :worse_chance => "Choosing to roll cut your chance of winning by {percentage_points(@winning)}."
     :another_turn => "Banking would have given you another turn. Holding on could only lose."
     :only_hope => "Banking couldn't have won the show, so you were right to try."
+    :better_chance =>
+      "Choosing to roll raised your chance of winning by {percentage_points(@winning)}."
     :applause if tenths < 0 => "On average, that roll does {amount} worse than banking."
     :applause if tenths > 0 => "A sound bet: on average it does {amount} better than banking."
     :applause => "On average, that roll does about as well as banking."
