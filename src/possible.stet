@@ -9,10 +9,14 @@ pub fn safe_moves(stance: Stance, roll: [Face]) -> List<(Move, Feat)> {
   for step_at, step in roll {
     if roll[..step_at].has(step) { continue }  // An equal die has been tried already.
 
-    var moves: List<Move> = [Move { step }]
+    var moves: List<Move> = [Move { step }], pips_left = roll.sum() - step
     for at, die in roll {
       if at == step_at { continue }
       moves = moves.flat_map(move => with_each_job(move, die))
+      pips_left -= die
+
+      // To save time, drop those that would topple even if all the remaining dice flailed.
+      moves.retain(move => step + move.flail.sum() + pips_left >= stance.pull() + move.lean.sum())
     }
 
     for move in take moves {
