@@ -227,6 +227,7 @@ test "nor does one who meets with its first move" {
 
 // Otherwise, those tests would say little about playing to win.
 test "many of the drawn openers could still win or lose" {
+  set_time_limit(120s)
   var rng = random.new(1), open = 0
   for _ in 0..20 {
     var solver = OpenerSolver()

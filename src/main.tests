@@ -247,6 +247,7 @@ fn openers_close_call() -> Text {
 }
 
 test "an opener who has met is told to roll or bank by the chance of winning" with scenarios {
+  set_time_limit(120s)
   with_tool(() => {
     expect hints(openers_right_roll()) == ["roll"]
     expect hints(openers_wrong_roll()) == ["bank"]

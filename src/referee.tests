@@ -367,3 +367,11 @@ test "the referee also sees the rarer endings" {
   expect heard.any(line => line.contains(words))
   check_show(heard)
 }
+
+test "and shows whose review says what an opener's roll did to its chance" {
+  set_time_limit(120s)
+  (seed, words) = each((31, "cut your chance"), (66, "raised your chance"))
+  heard = pupils_show(seed, :you)
+  expect heard.any(line => line.contains(words))
+  check_show(heard)
+}
