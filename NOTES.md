@@ -20,6 +20,10 @@ None.
     Bobo nor a hint gives that up.
 11. Once we've met, no verdict blames a roll that raised my chance of winning, or praises one that
     lowered it.
+12. Doing what the hint says is never a slip, nor is anything just as good.
+13. A choice is judged only on what I could see when I made it, whatever the dice then did.
+14. Each of my choices is counted exactly once, and none of Bobo's is.
+15. No wait is longer than about three seconds, with or without `--coach`.
 
 ## Other rules
 - The wire is 150 paces long, and a step walks as many paces as its die shows. Clowns who have met step
@@ -50,6 +54,23 @@ None.
 - Once the clowns have met, a roll with the same chance of winning as banking is worded and ranked by
   applause. Of two others of one kind, the worse does less for the chance of winning, and equals go by
   applause.
+- A choice is a move of yours that's accepted, even if it's the only one, or your answer of roll or bank
+  when you're asked. It's compared with the hint at that moment, and the first of these that fits decides:
+  1. You have met, or you go second and both your move and the hint meet. It's a slip if your exact
+     chance of winning is lower. The difference is rounded as a gamble's is.
+  2. You go second, and the hint keeps a sure win in this turn. It's a slip if your choice doesn't.
+  3. You go second, and meet with no chance to win or tie, or choose a roll that could hold, but only by
+     doing that. It's a slip.
+  4. Your move or the hinted move meets. It's no slip.
+  5. It's a slip if it costs 1.0 or more: the hint's worth less yours, rounded to one decimal place, with
+     a half going up. Banking is worth the unbanked applause, and rolling what you'd bank in this turn on
+     average, playing on for the most applause. A move is worth the better of those two after it, plus 4
+     for each pip that it passes.
+- The ringmaster's notes count every slip, and add up the rounded costs of rule 5's, by what you chose.
+  They tell its three costliest (of equal rounded costs, the earlier) and every slip of rules 1 to 3, in
+  the order played.
+- `--coach` prints a slip's last two lines before anything else that follows the choice, and indents them
+  as the notes do.
 - Quitting, or the end of the input, ends the show with no winner, prints the review and exits with 0.
   A bad option, or input that can't be read, exits with 2.
 - The seed is only shown after the show, since it would give the rolls away.
