@@ -6,8 +6,11 @@ import ./game { Clown, Game }
 import ./model { Effect, Model, Solver, ways }
 import ./opener_model { Opener, OpenerSolver, all_points }
 import ./planner
+import ./possible
 import ./review { Gamble }
 import ./ruling { Ruling }
+import ./slip_model { Marker, Scene }
+import ./slips { Choice, Slip }
 
 fn model_of(show: Game) -> Model {
   turn = show.turn
@@ -476,4 +479,61 @@ test "a 16% risk of losing a won show is worse than a 3% one, whatever their app
   slight = review.gamble(show, :held) else panic("the roll risks nothing")
   expect rash.gain > slight.gain and worst_story([slight]).contains("(about 3%)")
   expect worst_story([rash, slight]).contains("(about 16%)")
+}
+
+fn scene_of(show: Game) -> Scene {
+  Scene {
+    turn: model_of(show),
+    hand: show.turn.hand.map(die => Int(die)),
+    passed: show.turn.passed.map(die => Int(die)),
+    gap: show.gap(),
+    opens: show.turn.clown == show.opener,
+  }
+}
+
+// Checks how the hint and these choices are judged, and returns the slips among them.
+fn check_choices(edit marker: Marker, show: Game, choices: [Choice]) -> List<Slip> {
+  better = slips.hint(show)
+  if not choices.has(better) { expect slips.judge(show, better) is none }
+
+  var found = List<Slip>()
+  for chosen in choices {
+    slip = slips.judge(show, chosen)
+    expect slip == marker.harm(scene_of(show), chosen, better).map(harm => {
+      Slip { round: show.round, turn: show.turn, chosen, better, harm }
+    })
+
+    if slip is some(made) { found.push(made) }
+  }
+
+  found
+}
+
+// Checks both answers to "Roll or bank?", and then up to three moves with the dice that come next.
+fn check_slips(edit rng: random.Rng, take show: Game) -> List<Slip> {
+  var marker = Marker()
+  found = if show.turn.dice_left == 5 {
+    []
+  } else {
+    check_choices(edit marker, show, [:roll, :bank])
+  }
+
+  hand: List<Face> = List.filled_by(show.turn.dice_left, _ => rng.between(1, 6))
+  if show.roll(hand) == :fell { return found }
+
+  var moves = possible.safe_moves(show.turn.stance(), hand).map(((move, _)) => Choice.assign(move))
+  rng.shuffle(edit moves)
+  found + check_choices(edit marker, show, moves.first_items(3))
+}
+
+test "far from the meeting, a choice costs what the model says" (seed: Int) {
+  var rng = random.new(seed)
+  for dice_left in 1..=3 {
+    _ = check_slips(edit rng, draw_ending(edit rng, :you, 30, dice_left, opens: rng.below(2) == 0))
+  }
+}
+
+test "so does one with four dice or five" {
+  var rng = random.new(each(1..=4))
+  _ = check_slips(edit rng, draw_ending(edit rng, :you, 30, each(4, 5), opens: rng.below(2) == 0))
 }

@@ -8,7 +8,7 @@ import ./possible { Prospect, distinct_rolls, prospects, safe_moves }
 
 // What a passed pip is worth, in applause. In trials between computers, 4 and 5 beat both lower and
 // higher values, and 4 gave the livelier show.
-const pip_worth = 4.0
+pub const pip_worth = 4.0
 
 // A chance of winning is counted in parts, so that it's exact. There are two for each way that a
 // turn's fifteen dice can land, and a tie gets one of them.
@@ -128,6 +128,14 @@ pub fn gain_from_rolling(turn: Turn, aim: Goal) -> Worth uses nothing {
     winning: rolling.winning - banking.winning,
     applause: rolling.applause - banking.applause,
   }
+}
+
+// What a turn is worth just after a move: the better of banking and rolling on for applause, and
+// the wobble that it has passed.
+pub fn applause_and_wobble(turn: Turn) -> F64 uses nothing {
+  var search = Search { turn, goal: :most_applause }
+  applause = search.choosing(turn.dice_left, turn.lean, turn.unbanked).applause
+  applause + pip_worth * F64(turn.passed.sum())
 }
 
 // The chances of winning for either clown, once they have met.

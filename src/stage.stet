@@ -8,6 +8,7 @@ import ./odds { Chance, DiceCount }
 import ./picture
 import ./planner
 import ./review { Gamble }
+import ./slips
 
 pub port Cup {
   throw(count: DiceCount) -> List<Face>
@@ -23,12 +24,6 @@ pub port Player {
 
 type Quit {}
 
-// What Bobo would type in the player's place.
-fn advice(show: Game) -> Text {
-  if not show.turn.hand.is_empty() { return commands.spell(planner.choose_move(show)) }
-  if planner.should_roll(show) { "roll" } else { "bank" }
-}
-
 // Returns the player's next command that's for the game itself.
 fn next_command(show: Game, reminder: Str) -> Command {
   loop {
@@ -40,7 +35,7 @@ fn next_command(show: Game, reminder: Str) -> Command {
 
     match command {
       :quit => fail Quit {}
-      :hint => Player.tell(narration.hint(advice(show)))
+      :hint => Player.tell(narration.hint(slips.hint(show).spell()))
       :help => Player.tell("\n{narration.rules}\n\n{reminder}")
       :assign(_) | :roll | :bank => return command
     }
