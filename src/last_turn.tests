@@ -537,3 +537,54 @@ test "so does one with four dice or five" {
   var rng = random.new(each(1..=4))
   _ = check_slips(edit rng, draw_ending(edit rng, :you, 30, each(4, 5), opens: rng.below(2) == 0))
 }
+
+test "near the meeting and after it, the first rule that fits decides a slip" (seed: Int) {
+  var rng = random.new(seed)
+  for gap in [0, rng.between(1, 3), rng.between(4, 7)] {
+    opens = gap > 0 and rng.below(4) == 0
+    _ = check_slips(edit rng, draw_ending(edit rng, :you, gap, rng.between(1, 3), opens))
+  }
+}
+
+test "that's so with four dice or five, too" {
+  (gap, dice_left) = (each(0..=6), each(4, 5))
+  var rng = random.new(10 * gap + dice_left)
+  _ = check_slips(edit rng, draw_ending(edit rng, :you, gap, dice_left))
+}
+
+test "an opener who has met slips just when it lowers its chance of winning" {
+  set_time_limit(120s)
+  var rng = random.new(1)
+  found = [1, 1, 1, 2, 2, 2, 2, 2, 3, 3].flat_map(dice_left => {
+    check_slips(edit rng, draw_openers_finish(edit rng, :you, dice_left))
+  })
+
+  expect kinds_of(found) == Set.of(["move: chance", "roll: chance", "bank: chance"])
+}
+
+fn kinds_of(found: [Slip]) -> Set<Text> {
+  Set.of(found.map(slip => {
+    chosen = if slip.chosen is :assign(_) { "move" } else { slip.chosen.spell() }
+    match slip.harm {
+      :lower_chance(_) => "{chosen}: chance"
+      :sure_win_lost => "{chosen}: sure win"
+      :sure_loss => "{chosen}: sure loss"
+      :applause(_) => "{chosen}: applause"
+    }
+  }))
+}
+
+// Banking can't head for a sure loss, and rolling can't give up a sure win before the meeting.
+test "the clown who goes second makes each of the ten kinds of slip" {
+  set_time_limit(120s)
+  var rng = random.new(1), found = List<Slip>()
+  for at in 0..60 {
+    found.append(check_slips(edit rng, draw_ending(edit rng, :you, at % 7, rng.between(1, 2))))
+
+    var show = draw_close_finish(edit rng)
+    for _ in 0..rng.between(2, 4) { show.perform(rng.between(1, 3)) }
+    found.append(check_slips(edit rng, show))
+  }
+
+  expect kinds_of(found).size == 10
+}

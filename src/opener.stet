@@ -112,6 +112,15 @@ pub fn chances(show: Game) -> Chances uses nothing {
   }
 }
 
+// The chance of winning just after a move, in parts of `certain`.
+pub fn best_chance(show: Game) -> i128 uses nothing {
+  require show.is_openers_last_turn()
+
+  var search = Search { show }
+  now = Position.of(show)
+  ways(max_dice) / ways(now.count) * search.choosing(now).points
+}
+
 pub fn should_roll(show: Game) -> Bool uses nothing {
   require show.is_openers_last_turn()
 

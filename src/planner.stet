@@ -155,6 +155,17 @@ pub fn chances(show: Game) -> Chances uses nothing {
   Chances { rolling: certain / sure_win * rolling, banking: certain / sure_win * banking }
 }
 
+// The same, just after a move, for the better of banking and rolling any dice that are left.
+pub fn best_chance(show: Game) -> i128 uses nothing {
+  require show.gap() == 0
+
+  if show.is_openers_last_turn() { return opener.best_chance(show) }
+
+  turn = show.turn
+  var search = Search { turn, goal: goal(show) }
+  certain / sure_win * search.choosing(turn.dice_left, turn.lean, turn.unbanked).winning
+}
+
 // Whether holding on after the next roll would force the clown who goes second to meet, with no
 // chance to win or tie. Banking would bring another turn.
 pub fn rolling_only_loses(show: Game) -> Bool uses nothing {
@@ -205,10 +216,13 @@ fn Finish.is_sure_win(self, turn: Turn) -> Bool {
   })
 }
 
-// Whether banking would start another round, when rolling is sure to win this one.
-fn must_roll_to_finish(show: Game) -> Bool {
-  show.turn.clown != show.opener and show.gap() > 0 and Finish.of(show).is_sure_win(show.turn)
+// Whether the clown goes second and, just after a move, can be sure to win in this turn.
+pub fn has_sure_win(show: Game) -> Bool uses nothing {
+  show.turn.clown != show.opener and Finish.of(show).is_sure_win(show.turn)
 }
+
+// Whether banking would start another round, when rolling is sure to win this one.
+fn must_roll_to_finish(show: Game) -> Bool { show.gap() > 0 and has_sure_win(show) }
 
 pub fn should_roll(show: Game) -> Bool uses nothing {
   if show.is_openers_last_turn() { return opener.should_roll(show) }

@@ -1,6 +1,8 @@
 // A model of the rules for slips, written from their words. It's told the hint, and takes all its
 // numbers from the other models.
 import ./model { Model, Solver, ways }
+import ./opener { certain }
+import ./opener_model { Opener, OpenerSolver, all_points }
 import ./slips { Choice, Harm }
 
 // What the player can see.
@@ -29,7 +31,11 @@ fn Scene.after(self, choice: Choice) -> Scene {
 fn Scene.meets(self, choice: Choice) -> Bool { choice is :assign(move) and move.step >= @gap }
 
 // Remembers its answers. All that it's asked has to be about one turn.
-pub type Marker { for_applause: Solver = Solver() }
+pub type Marker {
+  for_applause: Solver = Solver(),
+  to_win: Solver = Solver(),
+  as_opener: OpenerSolver = OpenerSolver(),
+}
 
 pub fn Marker.new() -> Marker { Marker {} }
 
@@ -44,9 +50,54 @@ fn Marker.worth(edit self, scene: Scene, choice: Choice) -> Int {
   }
 }
 
+// The chance of winning that the choice leaves, as a share of `all_points`, if it leaves the clowns
+// together.
+fn Marker.points(edit self, scene: Scene, choice: Choice) -> i128 {
+  next = scene.after(choice)
+  if scene.opens {
+    now = Opener(next.turn, next.passed)
+    return match choice {
+      :bank => @as_opener.banking(now).0
+      :roll => @as_opener.rolling(now).0
+      :assign(_) => @as_opener.best(now).0
+    }
+  }
+
+  all_points / (2 * ways) * match choice {
+    :bank => next.turn.banking().0
+    :roll => @to_win.rolling(next.turn).0
+    :assign(_) => @to_win.best(next.turn).0
+  }
+}
+
+// While the clowns are apart, banking starts another round.
+fn Marker.keeps_sure_win(edit self, scene: Scene, choice: Choice) -> Bool {
+  next = scene.after(choice)
+  choice != :bank and @to_win.is_sure_win(next.turn, next.gap)
+}
+
+fn Marker.is_sure_loss(edit self, scene: Scene, choice: Choice) -> Bool {
+  match choice {
+    :bank => false
+    :roll => scene.turn.effect_in(scene.gap) == :only_loses
+    :assign(_) => scene.meets(choice) and @points(scene, choice) == 0
+  }
+}
+
 // Returns none if the choice is no slip.
 pub fn Marker.harm(edit self, scene: Scene, choice: Choice, hint: Choice) -> Harm? {
-  if scene.gap == 0 or scene.meets(choice) or scene.meets(hint) { return none }
+  is_second = not scene.opens
+  if scene.gap == 0 or (is_second and scene.meets(choice) and scene.meets(hint)) {
+    lost = @points(scene, hint) - @points(scene, choice)
+    return if lost > 0 { :lower_chance(certain / all_points * lost) } else { none }
+  }
+
+  if is_second and @keeps_sure_win(scene, hint) {
+    return if @keeps_sure_win(scene, choice) { none } else { :sure_win_lost }
+  }
+
+  if is_second and @is_sure_loss(scene, choice) { return :sure_loss }
+  if scene.meets(choice) or scene.meets(hint) { return none }
 
   twentieths = 20 * (@worth(scene, hint) - @worth(scene, choice)) / ways
   if twentieths >= 19 { :applause((twentieths + 1) / 2) } else { none }

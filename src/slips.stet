@@ -27,7 +27,11 @@ pub fn hint(show: Game) -> Choice {
   answer(planner.should_roll(show))
 }
 
-pub type Harm = applause(tenths: Size)
+pub type Harm =
+  | lower_chance(parts: i128)  // of `opener.certain`
+  | sure_win_lost
+  | sure_loss
+  | applause(tenths: Size)
 
 // `turn` is as it was before the choice.
 pub data Slip { round: Size, turn: Turn, chosen: Choice, better: Choice, harm: Harm }
@@ -41,9 +45,31 @@ fn cost(applause: F64) -> Harm? {
   if tenths >= 10 { :applause(tenths) } else { none }
 }
 
+fn chance_lost(parts: i128) -> Harm? {
+  if parts > 0 { :lower_chance(parts) } else { none }
+}
+
 fn after(take show: Game, move: Move) -> Game {
   _ = show.play(move) catch _ { panic("only a move that holds is judged") }
   show
+}
+
+// Compares the games that two moves lead to. The first rule that fits decides.
+fn moves_harm(show: Game, yours: Game, hinted: Game) -> Harm? {
+  if show.gap() == 0 or (yours.is_last_turn() and hinted.is_last_turn()) {
+    return chance_lost(planner.best_chance(hinted) - planner.best_chance(yours))
+  }
+
+  if planner.has_sure_win(hinted) {
+    return if planner.has_sure_win(yours) { none } else { :sure_win_lost }
+  }
+
+  if yours.is_last_turn() and planner.best_chance(yours) == 0 { return :sure_loss }
+
+  // Applause can't be weighed against ending the show, and the chances aren't worked out here.
+  if yours.gap() == 0 or hinted.gap() == 0 { return none }
+
+  cost(planner.applause_and_wobble(hinted.turn) - planner.applause_and_wobble(yours.turn))
 }
 
 // Returns the hint and what was lost, if the move is a slip.
@@ -51,19 +77,26 @@ fn judge_move(show: Game, move: Move) -> (Choice, Harm)? {
   better = planner.choose_move(show)
   if move == better { return none }
 
-  (yours, hinted) = (after(show, move), after(show, better))
-  if yours.gap() == 0 or hinted.gap() == 0 { return none }
-
-  lost = planner.applause_and_wobble(hinted.turn) - planner.applause_and_wobble(yours.turn)
-  (:assign(better), try cost(lost))
+  (:assign(better), try moves_harm(show, yours: after(show, move), hinted: after(show, better)))
 }
 
 // The same, for an answer of roll or bank.
 fn judge_answer(show: Game, will_roll: Bool) -> (Choice, Harm)? {
-  if show.gap() == 0 or will_roll == planner.should_roll(show) { return none }
+  other = answer(not will_roll)
+
+  // The hint has the better chance, so an opener needn't wait for a second search to find it.
+  if show.gap() == 0 {
+    chances = planner.chances(show)
+    gain = chances.rolling - chances.banking
+    return (other, try chance_lost(if will_roll { -gain } else { gain }))
+  }
+
+  if will_roll == planner.should_roll(show) { return none }
+  if planner.has_sure_win(show) { return (other, :sure_win_lost) }
+  if planner.rolling_only_loses(show) { return (other, :sure_loss) }
 
   gain = planner.gain_from_rolling(show.turn, :most_applause).applause
-  (answer(not will_roll), try cost(if will_roll { -gain } else { gain }))
+  (other, try cost(if will_roll { -gain } else { gain }))
 }
 
 // `show` is the game as it was before the choice. Returns none if that's no slip.
