@@ -159,7 +159,7 @@ fn worst(gambles: [Gamble]) -> Gamble {
 }
 
 // The size of a change in the chance of winning.
-fn percentage_points(change: i128) -> Text {
+pub fn percentage_points(change: i128) -> Text {
   tenths = (1000 * change.abs() + certain / 2) / certain
   amount = if tenths == 0 { "under 0.1" } else { "{tenths / 10}.{tenths % 10}" }
   "{amount} percentage points"
