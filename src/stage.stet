@@ -4,11 +4,12 @@ import ./commands { Command }
 import ./dice { Face }
 import ./game { Clown, Game, Landing }
 import ./narration
+import ./notes
 import ./odds { Chance, DiceCount }
 import ./picture
 import ./planner
 import ./review { Gamble }
-import ./slips
+import ./slips { Choice, Slip }
 
 pub port Cup {
   throw(count: DiceCount) -> List<Face>
@@ -41,6 +42,12 @@ fn next_command(show: Game, reminder: Str) -> Command {
     }
   }
 }
+
+// Has an entry for each of the player's choices so far, which is none if it was no slip.
+data Notebook { judged: List<Slip?> = [] }
+
+// `show` is the game as it was before the choice.
+fn Notebook.note(edit self, show: Game, chosen: Choice) { @judged.push(slips.judge(show, chosen)) }
 
 // Asks until the player gives a move that holds, and plays it.
 fn play_your_move(edit show: Game) -> (Move, Feat) {
@@ -78,7 +85,7 @@ fn play_bobos_move(edit show: Game) -> (Move, Feat) {
   (move, feat)
 }
 
-fn assign_dice(edit show: Game) {
+fn assign_dice(edit show: Game, edit notebook: Notebook) {
   // You choose the jobs for your dice, and Bobo for its own.
   claim play_your_move.calls.size == Int((old show).turn.clown == :you)
   claim play_bobos_move.calls.size == Int((old show).turn.clown == :bobo)
@@ -89,6 +96,7 @@ fn assign_dice(edit show: Game) {
     :bobo => play_bobos_move(edit show)
   }
 
+  if before.turn.clown == :you { notebook.note(before, :assign(move)) }
   Player.tell(narration.performed(before.turn, move, feat))
   if before.turn.clown == :you { Player.tell(picture.standing(show)) }
   Player.tell("")
@@ -115,7 +123,7 @@ fn you_choose_to_roll(show: Game, falling: Chance) -> Bool {
 }
 
 // The first roll of a turn isn't a choice, since there's nothing to lose by it.
-fn will_roll(show: Game) -> Bool {
+fn will_roll(show: Game, edit notebook: Notebook) -> Bool {
   // The chance that's stated is the one for the roll that comes next.
   claim before narration.bobo_decides(_, stated, _) {
     stated == odds.chance_of_falling(show.turn.stance(), show.turn.dice_left)
@@ -145,7 +153,12 @@ fn will_roll(show: Game) -> Bool {
   is_first = turn.dice_left == odds.max_dice
   falling = odds.chance_of_falling(turn.stance(), turn.dice_left)
   match turn.clown {
-    :you => is_first or you_choose_to_roll(show, falling)
+    :you if is_first => true
+    :you => {
+      rolls = you_choose_to_roll(show, falling)
+      notebook.note(show, slips.answer(rolls))
+      rolls
+    }
     :bobo => {
       rolls = is_first or planner.should_roll(show)
       Player.tell(narration.bobo_decides(turn, falling, rolls))
@@ -190,17 +203,17 @@ fn roll_dice(edit show: Game, edit gambles: List<Gamble>) -> Landing {
   landing
 }
 
-fn play_turn(edit show: Game, edit gambles: List<Gamble>) {
+fn play_turn(edit show: Game, edit gambles: List<Gamble>, edit notebook: Notebook) {
   claim identical(gambles, old gambles + gambles_taken())
 
   Player.tell(narration.turn_heading(show))
   if show.is_last_turn() { Player.tell(narration.last_turn(show)) }
 
-  while will_roll(show) {
+  while will_roll(show, edit notebook) {
     invariant identical(gambles, old gambles + gambles_taken())
 
     if roll_dice(edit show, edit gambles) == :fell { return }
-    assign_dice(edit show)
+    assign_dice(edit show, edit notebook)
   }
 
   if show.turn.clown == :bobo { Player.tell(picture.standing(show)) }
@@ -230,11 +243,12 @@ pub fn perform(opener: Clown) {
   claim review.report.calls.size == 1
 
   Player.tell("ALMOST FALLING OFF\n\n{narration.rules}")
-  var show = Game.new(opener), gambles = List<Gamble>()
+  var show = Game.new(opener), gambles = List<Gamble>(), notebook = Notebook {}
   while not show.is_over {
-    play_turn(edit show, edit gambles) catch Quit(_) { break }
+    play_turn(edit show, edit gambles, edit notebook) catch Quit(_) { break }
   }
 
   Player.tell(narration.ending(show))
   Player.tell(review.report(gambles))
+  Player.tell("\n{notes.report(notebook.judged)}")
 }
