@@ -8,6 +8,7 @@ import ./stage { Cup, Player }
 
 // A dice game for two clowns on a high wire: you, and Bobo the computer.
 data Options {
+  coach: Bool,  // point out each slip at once, as well as in the ringmaster's closing notes
   first: Bool,  // take the first turn, and leave the last to Bobo
   seed: Int?,   // play with the dice that this number gives
 }
@@ -47,7 +48,7 @@ fn main() -> u8 {
   seed = options.seed else Random.below(1_000_000_000)
   var cup = SeededCup { rng: random.new(seed) }, keyboard = Keyboard { input: io.stdin() }
   with Cup = edit cup, Player = edit keyboard {
-    stage.perform(if options.first { :you } else { :bobo })
+    stage.perform(if options.first { :you } else { :bobo }, is_coaching: options.coach)
   }
 
   // The seed would give the rolls away, so it's only shown afterward.

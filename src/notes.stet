@@ -28,7 +28,7 @@ fn situation(slip: Slip) -> Text {
 }
 
 // Two lines: what would have been better, and what the slip cost.
-fn lesson(slip: Slip) -> Text {
+pub fn lesson(slip: Slip) -> Text {
   verdict = match slip.harm {
     :lower_chance(parts) => "That cut your chance of winning by {review.percentage_points(parts)}."
     :sure_win_lost => "That gave up a sure win."

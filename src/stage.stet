@@ -43,11 +43,17 @@ fn next_command(show: Game, reminder: Str) -> Command {
   }
 }
 
-// Has an entry for each of the player's choices so far, which is none if it was no slip.
-data Notebook { judged: List<Slip?> = [] }
+data Notebook {
+  is_coaching: Bool,
+  judged: List<Slip?> = [],  // each of the player's choices so far, or none if it was no slip
+}
 
 // `show` is the game as it was before the choice.
-fn Notebook.note(edit self, show: Game, chosen: Choice) { @judged.push(slips.judge(show, chosen)) }
+fn Notebook.note(edit self, show: Game, chosen: Choice) {
+  slip = slips.judge(show, chosen)
+  if @is_coaching and slip is some(made) { Player.tell(notes.lesson(made)) }
+  @judged.push(slip)
+}
 
 // Asks until the player gives a move that holds, and plays it.
 fn play_your_move(edit show: Game) -> (Move, Feat) {
@@ -221,7 +227,7 @@ fn play_turn(edit show: Game, edit gambles: List<Gamble>, edit notebook: Noteboo
   show.bank()
 }
 
-pub fn perform(opener: Clown) {
+pub fn perform(opener: Clown, is_coaching: Bool = false) {
   // No roll exists until a clown has chosen to make it.
   claim never uses Cup except [roll_dice]
   claim before roll_dice(rolling) {
@@ -243,7 +249,7 @@ pub fn perform(opener: Clown) {
   claim review.report.calls.size == 1
 
   Player.tell("ALMOST FALLING OFF\n\n{narration.rules}")
-  var show = Game.new(opener), gambles = List<Gamble>(), notebook = Notebook {}
+  var show = Game.new(opener), gambles = List<Gamble>(), notebook = Notebook { is_coaching }
   while not show.is_over {
     play_turn(edit show, edit gambles, edit notebook) catch Quit(_) { break }
   }
