@@ -1,12 +1,16 @@
 // Plays whole shows, and has a referee check what was printed. The referee knows only the printed
 // rules, and calls none of the game's code.
 import random
+import ./balance { Move }
 import ./dice { Face }
 import ./game { Clown }
 import ./model { Model, Solver, ways }
 import ./odds { DiceCount }
+import ./opener { certain }
 import ./opener_model { Opener, OpenerSolver }
 import ./ruling { Ruling, numbers }
+import ./slip_model { Marker, Scene }
+import ./slips { Choice, Harm }
 import ./stage { Cup, Player }
 
 type FairCup { rng: random.Rng }
@@ -31,11 +35,15 @@ Daredevil is Player {
       return :line(if @rng.below(4) == 0 { "bank" } else { "roll" })
     }
 
-    @rng.shuffle(edit @hand)
-    var line = "s{@hand[0]}"
-    for die in @hand[1..] { line.add(["l{die}", "f{die}", ""][@rng.below(3)]) }
-    :line(line)
+    :line(random_move(edit @rng, edit @hand))
   }
+}
+
+fn random_move(edit rng: random.Rng, edit hand: List<Int>) -> Text {
+  rng.shuffle(edit hand)
+  var line = "s{hand[0]}"
+  for die in hand[1..] { line.add(["l{die}", "f{die}", ""][rng.below(3)]) }
+  line
 }
 
 // Asks for a hint at every question. It makes each move that it's told to, and so keeps the show
@@ -50,6 +58,27 @@ Pupil is Player {
   fn listen(edit self) -> Player.listen {
     hint = @heard[@heard.size - 1].strip_prefix(whisper) else return :line("hint")
     :line(if hint == "bank" and @rng.below(4) == 0 { "roll" } else { hint })
+  }
+}
+
+// Asks for a hint at every question, and takes two in three. Otherwise it types something at
+// random, which may be refused.
+type Understudy { rng: random.Rng, heard: List<Text> = [], hand: List<Int> = [] }
+
+Understudy is Player {
+  fn tell(edit self, text: Str) {
+    if text.starts_with("You roll") { @hand = bracketed(text) }
+    for line in text.lines() { @heard.push(line) }
+  }
+
+  fn listen(edit self) -> Player.listen {
+    hint = @heard[@heard.size - 1].strip_prefix(whisper) else return :line("hint")
+    if @rng.below(3) > 0 { return :line(hint) }
+    :line(match @rng.below(4) {
+      0 => "roll"
+      1 => "bank"
+      else => random_move(edit @rng, edit @hand)
+    })
   }
 }
 
@@ -263,7 +292,7 @@ fn Referee.see(edit self, line: Str) {
     @hand = bracketed(line)
     expect numbers(line) == @hand + [@pull(), @lean, @wobbles[@rolls]]
     if @is_yours and @unbanked > 0 and @risk() > 0 { @gambles.push(@bet()) }
-  } else if line.contains(": step") {
+  } else if line.starts_with("  You: ") or line.starts_with("  Bobo: ") {
     if not @is_yours { @check_move(line) }
     @see_move(line)
   } else if line.starts_with("  Balance") {
@@ -323,6 +352,8 @@ fn Referee.check_review(self, heard: [Text]) {
     and @gambles.any(bet => bet.ruling.rank() == least and bet.is_told_by(told))
 }
 
+const notes_heading = "The ringmaster's notes: "
+
 // Checks all that was printed in a show.
 fn check_show(heard: [Text]) {
   var referee = Referee {}
@@ -336,6 +367,10 @@ fn check_show(heard: [Text]) {
   }
 
   referee.check_review(heard)
+
+  // The notes count each of your moves, and each time that you were asked to roll or bank.
+  choices = heard.count(line => line.starts_with("  You: ") or line.ends_with("Roll or bank?"))
+  expect heard.any(line => line.starts_with(notes_heading) and numbers(line)[1] == choices)
   expect heard.all(line => line.size <= 80)
 }
 
@@ -374,4 +409,139 @@ test "and shows whose review says what an opener's roll did to its chance" {
   heard = pupils_show(seed, :you)
   expect heard.any(line => line.contains(words))
   check_show(heard)
+}
+
+// The choice of yours that this line shows to have been made, as it's spelled.
+fn Referee.choice_in(self, line: Str) -> Str? {
+  if line.starts_with("You roll") and @rolls > 0 { return "roll" }
+  if line.starts_with("You bank") { return "bank" }
+  (try line.strip_prefix("  You: ")).cut(',').0.trim_suffix(".")
+}
+
+fn choice_of(words: Str) -> Choice {
+  if words == "roll" { return :roll }
+  if words == "bank" { return :bank }
+  lean: List<Face> = job(words, "lean").map(die => die)
+  flail: List<Face> = job(words, "flail").map(die => die)
+  :assign(Move { step: job(words, "step")[0], lean, flail })
+}
+
+fn decimal(tenths: Int) -> Text { (F64(tenths) / 10.0).to_fixed(1) }
+
+fn verdict_on(harm: Harm, is_move: Bool) -> Text {
+  match harm {
+    :lower_chance(parts) => {
+      percent = F64(Int(parts * 1_000_000_000_000 / certain)) / 1e10
+      amount = if percent < 0.05 { "under 0.1" } else { percent.to_fixed(1) }
+      "That cut your chance of winning by {amount} percentage points."
+    }
+    :sure_win_lost => "That gave up a sure win."
+    :sure_loss => "That was heading for a sure loss."
+    :applause(tenths) => {
+      ending = if is_move { ", counting 4 for each pip passed" } else { "" }
+      "That cost {decimal(tenths)} applause on average{ending}."
+    }
+  }
+}
+
+// One of your slips, as the referee saw it. Its cost is 0 if it's about winning.
+data Note { chosen: Text, tenths: Int, lines: List<Text> }
+
+fn Referee.note(self, edit marker: Marker, chosen: Str, hint: Str) -> Note? {
+  scene = Scene {
+    turn: @model(),
+    hand: @hand,
+    passed: @passed,
+    gap: @gap,
+    opens: @is_openers_turn(),
+  }
+
+  harm = try marker.harm(scene, choice_of(chosen), choice_of(hint))
+  rolled = if @hand.is_empty() {
+    (5 - @rolls).with_noun("die", "dice")
+  } else {
+    "[{@hand.map(die => "{die}").join(" ")}]"
+  }
+
+  lines: List<Text> = [
+    "  Round {@turns[1]}: {rolled}, lean {@lean}, wobble {@wobbles[@rolls]}, {@unbanked} unbanked.",
+    "  You chose {chosen}. Better was {hint}.",
+    "  {verdict_on(harm, is_move: not @hand.is_empty())}",
+  ]
+  Note { chosen, tenths: if harm is :applause(tenths) { tenths } else { 0 }, lines }
+}
+
+fn closing_notes(notes: [Note], choices: Int) -> List<Text> {
+  var lines: List<Text> = [
+    "{notes_heading}{notes.size.with_noun("slip", "slips")} in {choices} choices.",
+  ]
+  [moves, banks, rolls] = ["step", "bank", "roll"].map(word => {
+    decimal(notes.filter(note => note.chosen.starts_with(word)).sum(note => note.tenths))
+  }) else panic("there are three kinds")
+
+  if notes.any(note => note.tenths > 0) {
+    lines.push("Applause given away: {moves} by moves, {banks} by banking, {rolls} by rolling.")
+  }
+
+  by_cost = List.filled_by(notes.size, at => at).sorted_by(at => -notes[at].tenths)
+  for at, note in notes {
+    if note.tenths == 0 or by_cost.first_items(3).has(at) { lines += [""] + note.lines }
+  }
+
+  lines
+}
+
+// Checks a coached show in which a hint came before each choice, and returns its slips.
+fn check_notes(heard: [Text]) -> List<Note> {
+  var referee = Referee {}, marker = Marker(), notes = List<Note>(), choices = 0
+  var hint = "", coached = List<Text>()
+  start = heard.find_where(line => line.starts_with("===")) else panic("no turn began")
+  end = heard.find_where(line => line.starts_with(notes_heading)) else panic("there are no notes")
+  for line in heard[start..end] {
+    if line.starts_with("=== Round") { marker = Marker() }
+    if line.strip_prefix(whisper) is some(words) { hint = words }
+    if line.starts_with("  You chose ") or line.starts_with("  That ") {
+      coached.push(line)
+      continue
+    }
+
+    if referee.choice_in(line) is some(chosen) {
+      choices += 1
+      if referee.note(edit marker, chosen, hint) is some(note) {
+        expect coached == note.lines[1..]
+        coached.clear()
+        notes.push(note)
+      }
+    }
+
+    expect coached.is_empty()
+    referee.see(line)
+  }
+
+  expect referee.is_over and heard[end..] == closing_notes(notes, choices)
+  expect heard.all(line => line.size <= 80)
+  notes
+}
+
+fn understudys_show(seed: Int, opener: Clown) -> List<Text> {
+  var cup = FairCup { rng: random.stream(seed, 0) }
+  var player = Understudy { rng: random.stream(seed, 1) }
+  with Cup = edit cup, Player = edit player { stage.perform(opener, is_coaching: true) }
+  player.heard
+}
+
+test "the coach and the notes tell just the slips that the model finds" {
+  set_time_limit(120s)
+  expect not check_notes(understudys_show(each(1..=3), each(Clown.all))).is_empty()
+}
+
+test "so they do in shows with a slip that's about winning" {
+  set_time_limit(120s)
+  (seed, opener, words) = each(
+    (22, Clown.you, "cut your chance"),
+    (28, Clown.bobo, "cut your chance"),
+    (38, Clown.bobo, "a sure win"),
+    (74, Clown.bobo, "a sure loss"),
+  )
+  expect check_notes(understudys_show(seed, opener)).any(note => note.lines[2].contains(words))
 }
