@@ -101,6 +101,18 @@ fn judge_answer(show: Game, will_roll: Bool) -> (Choice, Harm)? {
 
 // `show` is the game as it was before the choice. Returns none if that's no slip.
 pub fn judge(show: Game, chosen: Choice) -> Slip? uses nothing {
+  require (chosen is :assign(_)) == not show.turn.hand.is_empty()
+
+  // Doing what the hint says is never a slip.
+  claim if chosen == hint(show) { result is none }
+
+  // A slip describes this choice, as things stood before it, and what it calls better is the hint.
+  claim if result is some(slip) {
+    slip.round == show.round and slip.turn == show.turn and slip.chosen == chosen
+  }
+
+  claim if result is some(slip) { slip.better == hint(show) }
+
   (better, harm) = try match chosen {
     :assign(move) => judge_move(show, move)
     :roll => judge_answer(show, true)

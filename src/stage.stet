@@ -48,8 +48,22 @@ data Notebook {
   judged: List<Slip?> = [],  // each of the player's choices so far, or none if it was no slip
 }
 
+// What has been made of each choice that has been judged so far, in order.
+spec fn choices_judged() -> [Slip?] { slips.judge.calls.map(call => call.result else none) }
+
 // `show` is the game as it was before the choice.
 fn Notebook.note(edit self, show: Game, chosen: Choice) {
+  claim slips.judge.calls.size == 1
+  claim before slips.judge(seen, judged) { seen == show and judged == chosen }
+  claim @judged == old @judged + choices_judged() and @is_coaching == old @is_coaching
+
+  // The coach speaks just when it's on and the choice was a slip.
+  claim if @is_coaching and slips.judge(show, chosen) is some(made) {
+    Player.tell.calls.size == 1 and Player.tell(notes.lesson(made)) called
+  } else {
+    Player.tell never called
+  }
+
   slip = slips.judge(show, chosen)
   if @is_coaching and slip is some(made) { Player.tell(notes.lesson(made)) }
   @judged.push(slip)
@@ -95,6 +109,15 @@ fn assign_dice(edit show: Game, edit notebook: Notebook) {
   // You choose the jobs for your dice, and Bobo for its own.
   claim play_your_move.calls.size == Int((old show).turn.clown == :you)
   claim play_bobos_move.calls.size == Int((old show).turn.clown == :bobo)
+
+  // Each move of yours that's accepted is judged once, as the game stood before it. None of Bobo's
+  // is.
+  claim slips.judge.calls.size == Int(succeeds and (old show).turn.clown == :you)
+  claim before slips.judge(seen, chosen) {
+    seen == old show and last play_your_move returned (move, _) and chosen == :assign(move)
+  }
+
+  claim notebook.judged == old notebook.judged + choices_judged()
 
   before = copy show
   (move, feat) = match before.turn.clown {
@@ -152,6 +175,17 @@ fn will_roll(show: Game, edit notebook: Notebook) -> Bool {
   claim if succeeds and show.turn.clown == :you and 0 < show.turn.dice_left < odds.max_dice {
     you_choose_to_roll returned result
   }
+
+  // Each answer that you give is judged once, and nothing else is.
+  claim slips.judge.calls.size
+    == Int(succeeds and show.turn.clown == :you and 0 < show.turn.dice_left < odds.max_dice)
+  claim before slips.judge(seen, chosen) {
+    seen == show
+      and last you_choose_to_roll returned rolls
+      and chosen == if rolls { :roll } else { :bank }
+  }
+
+  claim notebook.judged == old notebook.judged + choices_judged()
 
   turn = show.turn
   if turn.dice_left == 0 { return false }
@@ -211,12 +245,14 @@ fn roll_dice(edit show: Game, edit gambles: List<Gamble>) -> Landing {
 
 fn play_turn(edit show: Game, edit gambles: List<Gamble>, edit notebook: Notebook) {
   claim identical(gambles, old gambles + gambles_taken())
+  claim notebook.judged == old notebook.judged + choices_judged()
 
   Player.tell(narration.turn_heading(show))
   if show.is_last_turn() { Player.tell(narration.last_turn(show)) }
 
   while will_roll(show, edit notebook) {
     invariant identical(gambles, old gambles + gambles_taken())
+    invariant notebook.judged == old notebook.judged + choices_judged()
 
     if roll_dice(edit show, edit gambles) == :fell { return }
     assign_dice(edit show, edit notebook)
@@ -247,6 +283,14 @@ pub fn perform(opener: Clown, is_coaching: Bool = false) {
   claim never uses review.gamble except [roll_dice]
   claim before review.report(reported) { identical(reported, gambles_taken()) }
   claim review.report.calls.size == 1
+
+  // You make no other choices, and no others are judged. The notes get them all, even if you leave
+  // early.
+  claim never uses play_your_move except [assign_dice]
+  claim never uses you_choose_to_roll except [will_roll]
+  claim never uses slips.judge except [assign_dice, will_roll]
+  claim before notes.report(reported) { reported == choices_judged() }
+  claim notes.report.calls.size == 1
 
   Player.tell("ALMOST FALLING OFF\n\n{narration.rules}")
   var show = Game.new(opener), gambles = List<Gamble>(), notebook = Notebook { is_coaching }
