@@ -158,12 +158,13 @@ pub fn chances(show: Game) -> Chances uses nothing {
 // The same, just after a move, for the better of banking and rolling any dice that are left.
 pub fn best_chance(show: Game) -> i128 uses nothing {
   require show.gap() == 0
+  claim if show.is_last_turn() and show.turn.unbanked >= show.deficit() { result > 0 }
 
   if show.is_openers_last_turn() { return opener.best_chance(show) }
 
-  turn = show.turn
-  var search = Search { turn, goal: goal(show) }
-  certain / sure_win * search.choosing(turn.dice_left, turn.lean, turn.unbanked).winning
+  banking = goal(show).worth(show.turn.unbanked).winning
+  gain = if show.turn.dice_left > 0 { gain_from_rolling(show.turn, goal(show)).winning } else { 0 }
+  certain / sure_win * (banking + max(gain, 0))
 }
 
 // Whether holding on after the next roll would force the clown who goes second to meet, with no

@@ -56,6 +56,8 @@ fn after(take show: Game, move: Move) -> Game {
 
 // Compares the games that two moves lead to. The first rule that fits decides.
 fn moves_harm(show: Game, yours: Game, hinted: Game) -> Harm? {
+  claim if result == :sure_loss { yours.turn.unbanked < yours.deficit() }
+
   if show.gap() == 0 or (yours.is_last_turn() and hinted.is_last_turn()) {
     return chance_lost(planner.best_chance(hinted) - planner.best_chance(yours))
   }
@@ -99,6 +101,15 @@ fn judge_answer(show: Game, will_roll: Bool) -> (Choice, Harm)? {
   (other, try cost(if will_roll { -gain } else { gain }))
 }
 
+// The search's chance of winning after a choice, once the clowns have met.
+spec fn chance_left(show: Game, chosen: Choice) -> i128 {
+  match chosen {
+    :assign(move) => planner.best_chance(after(show, move))
+    :roll => planner.chances(show).rolling
+    :bank => planner.chances(show).banking
+  }
+}
+
 // `show` is the game as it was before the choice. Returns none if that's no slip.
 pub fn judge(show: Game, chosen: Choice) -> Slip? uses nothing {
   require (chosen is :assign(_)) == not show.turn.hand.is_empty()
@@ -112,6 +123,18 @@ pub fn judge(show: Game, chosen: Choice) -> Slip? uses nothing {
   }
 
   claim if result is some(slip) { slip.better == hint(show) }
+
+  // Once the clowns have met, a choice is a slip just when it lowers the chance of winning.
+  claim if show.gap() == 0 {
+    (result is not none) == (chance_left(show, chosen) < chance_left(show, hint(show)))
+  }
+
+  // Nobody is told of a sure loss who could have banked a tie or better, and only the clown who
+  // goes second, before the meeting, hears of that or of a sure win.
+  claim if result?.harm == :sure_loss { show.turn.unbanked < show.deficit() }
+  claim if result?.harm is some(:sure_loss | :sure_win_lost) {
+    show.turn.clown != show.opener and show.gap() > 0
+  }
 
   (better, harm) = try match chosen {
     :assign(move) => judge_move(show, move)
