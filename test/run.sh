@@ -16,9 +16,15 @@ grep -qF 'each can have just one job' out
 # The largest searches are for an opener who meets with its first move, upright on a still wire. Each
 # of the two hints may take three seconds.
 typed='s6 l33,r,s4 f2,r,s6,b,s6,r,s6 l11,r,s4,r,s6,b,s4 l1 f3,r,s4 l2 f11,r,s6 l1,r,s4 f4,b'
-typed="$typed,s6 l5 f32,r,s5 f4,r,s6 f2,b,s6 l4 f2,r,s5 f3,r,s5 f11,r,s6 f5311,h,r,h"
-echo "$typed" | tr , '\n' | (ulimit -t 6; "$PROGRAM" --first --seed 77) > out
+typed="$typed,s6 l5 f32,r,s5 f4,r,s6 f2,b,s6 l4 f2,r,s5 f3,r,s5 f11,r,s6 f5311"
+echo "$typed,h,r,h" | tr , '\n' | (ulimit -t 6; "$PROGRAM" --first --seed 77) > out
 test "$(sed -n '/^Honk!/,$p' out | grep -c whispers)" = 2
+
+# So may judging a choice there. The bank's three seconds include all of Bobo's last turn.
+echo "$typed,b" | tr , '\n' | (ulimit -t 3; "$PROGRAM" --first --seed 77) > out
+grep -qF 'You chose bank. Better was roll.' out
+echo "$typed,r,s4 l1 f32" | tr , '\n' | (ulimit -t 6; "$PROGRAM" --first --seed 77 --coach) > out
+sed -n '/^Honk!/,/^===/p' out | grep -qF 'That cut your chance of winning'
 
 # Input that can't be read is reported.
 code=0
