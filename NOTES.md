@@ -24,6 +24,9 @@ None.
 13. A choice is judged only on what I could see when I made it, whatever the dice then did.
 14. Each of my choices is counted exactly once, and none of Bobo's is.
 15. No wait is longer than about three seconds, with or without `--coach`.
+16. In the same position, my hints, verdicts and slips are the same whatever Bobo's nerve is.
+17. Without `--nerve`, or with `--nerve 100`, Bobo does just what a hint would say, and nothing that's
+    printed mentions nerve.
 
 ## Other rules
 - The wire is 150 paces long, and a step walks as many paces as its die shows. Clowns who have met step
@@ -37,9 +40,16 @@ None.
   README.md's rules for the last round, it moves for applause and wobble, and rolls or banks for applause
   alone. When it plays to win, of equal chances it takes the most applause on average, and if rolling and
   banking are still equal, it banks.
+- `--nerve N` is a whole number from 0 to 100, and 100 by default. Bobo banks rather than roll for
+  applause at an exact chance of falling above N%. Nerve never makes it roll, stops a turn's first roll,
+  or changes the jobs that it gives its dice.
+- Rules 7, 8 and 10 hold at any nerve. Once the clowns have met, Bobo makes a roll that raises its chance
+  of winning, however likely the fall. A roll that leaves that chance as it is, as in a show that's
+  already won or lost, is for applause, so nerve applies. It applies to all rolls before the meeting, where
+  a roll toward a sure win is always safe.
 - A sure win by meeting comes before one by stepping short. Of the short steps that are sure to win, Bobo
   takes the one that earns most at once.
-- A hint is what Bobo would do, and costs nothing.
+- A hint is what Bobo would do at a nerve of 100, and costs nothing.
 - A gamble is a roll with applause to lose and some chance of falling. The boldest is the likeliest
   fall, and of equals the one with most to lose.
 - The worst gamble is the worst decision, whatever the dice then did: the roll that was worth least on
@@ -73,4 +83,5 @@ None.
   as the notes do.
 - Quitting, or the end of the input, ends the show with no winner, prints the review and exits with 0.
   A bad option, or input that can't be read, exits with 2.
-- The seed is only shown after the show, since it would give the rolls away.
+- The seed is only shown after the show, since it would give the rolls away. A nerve below 100 ends that
+  line, after any `--first`.
