@@ -375,10 +375,10 @@ test "an opener who is level wasn't right to try, when banking had the better ch
 }
 
 // Plays the rest of the turn as Bobo would, and every die that's still to come shows 1.
-fn Game.finish_with_ones(edit self) {
+fn Game.finish_with_ones(edit self, nerve: planner.Nerve) {
   loop {
     if not @turn.hand.is_empty() { _ = @play(planner.choose_move(self)) }
-    if @turn.dice_left == 0 or not planner.should_roll(self) { break }
+    if @turn.dice_left == 0 or not planner.dares_to_roll(self, nerve) { break }
     if @roll(List.filled(@turn.dice_left, 1)) == :fell { return }
   }
 
@@ -396,7 +396,7 @@ test "a shorter step is taken when it's the only sure win" {
   // Bobo is 30 behind. The 5 would meet, for 20. A 4 earns 32, and then a safe roll has to meet.
   _ = show.roll([5, 4, 2, 2, 2])
   expect show.play(planner.choose_move(show)).applause == 32
-  show.finish_with_ones()
+  show.finish_with_ones(nerve: each(0, 100))
   expect show.is_over and show.leader() == :bobo
 }
 
@@ -416,14 +416,14 @@ fn bobo_just_ahead(gap: Int) -> Game {
 test "a sure win that's several safe rolls away isn't given up for applause" {
   var show = bobo_just_ahead(gap: each(7..=10))
   _ = show.roll([6, 6, 5, 3, 2])
-  show.finish_with_ones()
+  show.finish_with_ones(nerve: each(0, 100))
   expect show.is_over and show.leader() == :bobo
 }
 
 test "a safe roll that wins the show is made, even if it earns nothing" {
   var show = bobo_just_ahead(gap: 5)
   for _ in 0..4 { show.perform(1) }
-  expect planner.should_roll(show)
+  expect planner.should_roll(show) and planner.dares_to_roll(show, nerve: 0)
 }
 
 // Returns the start of a turn of the clown who goes second, with close scores and little wobble.
@@ -451,7 +451,14 @@ fn check_sure_win(edit rng: random.Rng, take show: Game) {
     expect show.roll(hand) == :held
     _ = show.play(planner.choose_move(show))
     expect solver.is_sure_win(model_of(show), show.gap())
-    if show.turn.dice_left == 0 or not planner.should_roll(show) { break }
+    if show.turn.dice_left == 0 { break }
+
+    // With no nerve at all, Bobo may stop sooner, but only once it has won.
+    if not planner.dares_to_roll(show, nerve: 0) {
+      expect show.gap() == 0 and show.turn.unbanked > show.deficit()
+    }
+
+    if not planner.should_roll(show) { break }
   }
 
   show.bank()
@@ -587,4 +594,78 @@ test "the clown who goes second makes each of the ten kinds of slip" {
   }
 
   expect kinds_of(found).size == 10
+}
+
+type Purpose = winning | applause
+
+// Checks Bobo's choice at the nerves on each side of its chance of falling, and at both ends.
+// Returns what the roll would be for, if it's one that could fall and that Bobo makes at full
+// nerve.
+fn check_nerve(show: Game) -> Purpose? {
+  exact = model_of(show)
+  var solver = OpenerSolver()
+  is_to_win = show.gap() == 0
+    and if show.turn.clown == show.opener {
+      solver.rolling(opener_of(show)).0 > solver.banking(opener_of(show)).0
+    } else {
+      exact.points_gained() > 0
+    }
+
+  count = exact.wobbles.size
+  falls = model.tallies[count]
+    .map((roll, times) => if roll.sum() < exact.lean + exact.wobbles[0] { times } else { 0 })
+    .sum()
+  percent = 100 * falls / 6.pow(count)
+  rolls = planner.should_roll(show)
+  for nerve in Set.of([0, percent, min(percent + 1, 100), 100]) {
+    is_allowed = 100 * falls <= nerve * 6.pow(count)
+    expect planner.dares_to_roll(show, nerve) == (rolls and (is_to_win or is_allowed))
+  }
+
+  if not rolls or falls == 0 { return none }
+  if is_to_win { :winning } else { :applause }
+}
+
+test "before the meeting, Bobo banks rather than roll at a chance above its nerve" (seed: Int) {
+  var rng = random.new(seed)
+  for gap in [rng.between(1, 6), 30] {
+    _ = check_nerve(draw_ending(edit rng, :bobo, gap, rng.between(1, 3), opens: rng.below(2) == 0))
+  }
+}
+
+test "after it, Bobo makes a roll that raises its chance of winning, whatever its nerve" {
+  set_time_limit(120s)
+  opens = each(false, true)
+  var rng = random.new(1)
+  purposes = [1, 1, 1, 1, 2, 2, 2, 2, 2, 3].filter_map(dice_left => {
+    check_nerve(
+      if opens {
+        draw_openers_finish(edit rng, :bobo, dice_left)
+      } else {
+        draw_ending(edit rng, :bobo, gap: 0, dice_left)
+      }
+    )
+  })
+
+  expect purposes.has(:winning)
+}
+
+test "in a show that's already won or lost, a roll is for applause, so nerve can stop it" {
+  (opener, leader) = (each(Clown.all), each(Clown.all))
+  var show = Game.new(opener)
+  if leader != opener { show.stroll(1) }
+  for _ in 0..12 { show.widen_lead(6, [6, 6]) }
+  while show.gap() > 12 or show.turn.clown != :bobo { show.stroll(1) }
+  show.perform(6, [3])
+  for _ in 0..2 { show.perform(3) }
+  expect show.gap() == 0 and check_nerve(show) == :applause
+}
+
+test "a chance of just the nerve is allowed" {
+  var show = Game.new(:bobo)
+  show.perform(1, [4])
+  for _ in 0..3 { show.perform(1) }
+
+  // The last die falls on a 1, 2 or 3.
+  expect planner.dares_to_roll(show, 50) and not planner.dares_to_roll(show, 49)
 }

@@ -2,7 +2,7 @@
 // choice that's best on average. Its entry points use no port, so they can't reach the real dice.
 import ./balance { Feat, Move, Stance }
 import ./game { Game, Turn }
-import ./odds { DiceCount }
+import ./odds { Chance, DiceCount }
 import ./opener { Chances, certain }
 import ./possible { Prospect, distinct_rolls, prospects, safe_moves }
 
@@ -230,6 +230,25 @@ pub fn should_roll(show: Game) -> Bool uses nothing {
   if must_roll_to_finish(show) { return true }
   if rolling_only_loses(show) { return false }
   gain_from_rolling(show.turn, goal(show)) > Worth { winning: 0, applause: 0.0 }
+}
+
+// The highest chance of falling, in percent, that Bobo accepts for the sake of more applause.
+pub type Nerve = Int where 0 <= it <= full_nerve
+pub const full_nerve = 100
+
+// Bobo's own choice to roll or bank. The hints and the judges use `should_roll`, which has no nerve
+// to lose.
+pub fn dares_to_roll(show: Game, nerve: Nerve) -> Bool uses nothing {
+  falling = odds.chance_of_falling(show.turn.stance(), show.turn.dice_left)
+  if not falling.is_above(Chance { numerator: nerve, denominator: 100 }) {
+    return should_roll(show)
+  }
+
+  // Before the meeting, only a roll toward a sure win isn't for applause, and that one is safe.
+  if show.gap() > 0 { return false }
+
+  winning = chances(show)
+  winning.rolling > winning.banking
 }
 
 data Plan { move: Move, worth: Worth }
