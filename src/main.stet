@@ -4,16 +4,19 @@ import io
 import random
 import ./dice { Face }
 import ./odds { DiceCount }
+import ./planner { Nerve, full_nerve }
 import ./stage { Cup, Player }
 
 // A dice game for two clowns on a high wire: you, and Bobo the computer.
 data Options {
   coach: Bool,  // point out each slip at once, as well as in the ringmaster's closing notes
   first: Bool,  // take the first turn, and leave the last to Bobo
-  seed: Int?,   // play with the dice that this number gives
+  // the highest chance of falling, in percent, that Bobo accepts for more applause
+  nerve: Nerve = full_nerve,
+  seed: Int?,  // play with the dice that this number gives
 }
 
-Options is cli.Cli { seed as "--seed N" }
+Options is cli.Cli { nerve as "--nerve N", seed as "--seed N" }
 
 type SeededCup { rng: random.Rng }
 
@@ -48,13 +51,18 @@ fn main() -> u8 {
   seed = options.seed else Random.below(1_000_000_000)
   var cup = SeededCup { rng: random.new(seed) }, keyboard = Keyboard { input: io.stdin() }
   with Cup = edit cup, Player = edit keyboard {
-    stage.perform(if options.first { :you } else { :bobo }, is_coaching: options.coach)
+    stage.perform(
+      if options.first { :you } else { :bobo },
+      is_coaching: options.coach,
+      nerve: options.nerve,
+    )
   }
 
   // The seed would give the rolls away, so it's only shown afterward.
-  Console.print(
-    "\nTo play with the same dice: --seed {seed}{if options.first { " --first" } else { "" }}"
-  )
+  var replay = "--seed {seed}"
+  if options.first { replay.add(" --first") }
+  if options.nerve < full_nerve { replay.add(" --nerve {options.nerve}") }
+  Console.print("\nTo play with the same dice: {replay}")
   if keyboard.failure is some(e) { return io.report(2, "almost-falling-off: {e}") }
   0
 }

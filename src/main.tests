@@ -528,6 +528,104 @@ test "--help tells of the coach and the notes" with scenarios {
   })
 }
 
+fn bobos_words(printed: Str) -> List<Text> {
+  printed.lines().filter_map(line => (try line.strip_prefix("Bobo: \"")).trim_suffix("\""))
+}
+
+fn bobos_banks(printed: Str) -> List<Int> {
+  printed.lines().filter_map(line => (try line.cut_text("Bobo banks ").1).cut(' ').0.to_int())
+}
+
+test "a nervous Bobo plays as ever, until a chance is above its nerve" with scenarios {
+  with_tool(() => {
+    printed = transcript("--seed 7 --nerve 4", "q")
+    (start, some(rest)) = printed.cut_text("Bobo: \"With 3 dice") else panic("Bobo banked sooner")
+    expect start.count("Bobo rolls") == 2 and transcript("--seed 7", "q").starts_with(start)
+    expect rest.starts_with(", my chance of falling is 5/108 (about 5%). Not for me.\"\n")
+    expect bobos_banks(printed) == [144]
+    expect rest.contains("Wobble, roll by roll: 7 5 3 2 1.")
+    expect printed.ends_with("\nTo play with the same dice: --seed 7 --nerve 4\n")
+  })
+}
+
+test "a nerve of 100 changes nothing" with scenarios {
+  with_tool(() => {
+    printed = transcript("--seed 7 --nerve 100", "s6 l6 f43, b, q")
+    expect printed == transcript("--seed 7", "s6 l6 f43, b, q")
+    expect printed.cut_text("your turn").0.contains("5/18 (about 28%). Not for me.")
+    expect bobos_banks(printed)[0] == 204
+    expect printed.ends_with("\nTo play with the same dice: --seed 7\n")
+  })
+}
+
+test "nerve is compared with the exact chance, and not the rounded one" with scenarios {
+  with_tool(() => {
+    (timid, bolder) =
+      (transcript("--seed 3 --nerve 9", "q"), transcript("--seed 3 --nerve 10", "q"))
+    expect timid.contains("5/54 (about 9%). Not for me.") and bobos_banks(timid) == [140]
+    expect bolder.contains("5/54 (about 9%). Here goes.")
+    expect bolder.contains("5/12 (about 42%). Not for me.") and bobos_banks(bolder) == [210]
+  })
+}
+
+test "with no nerve at all, Bobo still makes a safe roll" with scenarios {
+  with_tool(() => {
+    printed = transcript("--seed 11 --nerve 0", "q")
+    expect bobos_words(printed)[1..].join("\n") == """
+      With 4 dice, my chance of falling is 0 (safe). Here goes.
+      With 3 dice, my chance of falling is 1/54 (about 2%). Not for me.
+      """
+    expect bobos_banks(printed) == [48]
+  })
+}
+
+test "nerve doesn't stop a turn's first roll" with scenarios {
+  with_tool(() => {
+    printed = transcript("--seed 6 --first --nerve 0", "s6 l52 f1, b, q")
+    first = bobos_words(printed)[0]
+    expect first.starts_with("With 5 dice") and first.ends_with("%). Here goes.")
+    expect printed.contains("{first}\"\nBobo rolls [")
+    expect printed.ends_with("\nTo play with the same dice: --seed 6 --first --nerve 0\n")
+  })
+}
+
+test "the ringmaster keeps a steady nerve" with scenarios {
+  with_tool(() => {
+    printed = transcript("--seed 7 --nerve 4 --coach", "s6 l4 f5, h, b, q")
+    expect printed.contains("Your chance of falling is 35/648 ") and hints(printed) == ["roll"]
+    expect printed.contains("""
+        You chose bank. Better was roll.
+        That cost 68.1 applause on average.
+      You bank
+      """)
+  })
+}
+
+test "a beginner can beat a nerve of 5" with scenarios {
+  typed = "s6 l6 f31, r, s6 f22, r, s6 l2 f4, b, s6 l22 f21, r, s5 f4, r, s6, r, s4, b,"
+    + " s6 l411 f5, r, s6 l31 f52, r, s5 l1 f31, b, s6 l54 f53, r, s6 l2 f53, b, s6 l61 f6, r,"
+    + " s6 l3 f44, b"
+  with_tool(() => {
+    printed = transcript("--seed 11 --nerve 5", typed)
+    expect bobos_banks(printed) == [78, 126, 80, 72, 232, 138]
+    expect printed.contains("The curtain falls | You 950, Bobo 726 | You win!")
+    expect notes_in(printed).starts_with("The ringmaster's notes: 3 slips in 28 choices.")
+  })
+}
+
+test "a nerve that isn't a whole number from 0 to 100 is refused" with scenarios {
+  value = each("101", "-1", "2.5", "low", "", "99999999999999999999", "--first")
+  with_tool(() => {
+    refusal = run_command("--nerve {value}")
+    expect refusal.exit_code == 2 and refusal.stdout == ""
+    expect refusal.stderr.lines()[0].contains("--nerve")
+  })
+}
+
+test "--help tells of nerve" with scenarios {
+  with_tool(() => { expect run_command("--help").stdout.contains("--nerve N") })
+}
+
 fn cup_for(seed: Int) -> SeededCup { SeededCup { rng: random.new(seed) } }
 
 // Whether these throws are spread over all the ways that they can land as fair dice would be. Their

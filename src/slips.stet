@@ -21,7 +21,7 @@ pub fn answer(will_roll: Bool) -> Choice {
   if will_roll { :roll } else { :bank }
 }
 
-// What Bobo would do in the player's place.
+// What Bobo would do in the player's place, at full nerve.
 pub fn hint(show: Game) -> Choice {
   if not show.turn.hand.is_empty() { return :assign(planner.choose_move(show)) }
   answer(planner.should_roll(show))

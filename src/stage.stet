@@ -7,7 +7,7 @@ import ./narration
 import ./notes
 import ./odds { Chance, DiceCount }
 import ./picture
-import ./planner
+import ./planner { Nerve }
 import ./review { Gamble }
 import ./slips { Choice, Slip }
 
@@ -152,7 +152,7 @@ fn you_choose_to_roll(show: Game, falling: Chance) -> Bool {
 }
 
 // The first roll of a turn isn't a choice, since there's nothing to lose by it.
-fn will_roll(show: Game, edit notebook: Notebook) -> Bool {
+fn will_roll(show: Game, nerve: Nerve, edit notebook: Notebook) -> Bool {
   // The chance that's stated is the one for the roll that comes next.
   claim before narration.bobo_decides(_, stated, _) {
     stated == odds.chance_of_falling(show.turn.stance(), show.turn.dice_left)
@@ -200,7 +200,7 @@ fn will_roll(show: Game, edit notebook: Notebook) -> Bool {
       rolls
     }
     :bobo => {
-      rolls = is_first or planner.should_roll(show)
+      rolls = is_first or planner.dares_to_roll(show, nerve)
       Player.tell(narration.bobo_decides(turn, falling, rolls))
       rolls
     }
@@ -220,6 +220,7 @@ fn roll_dice(edit show: Game, edit gambles: List<Gamble>) -> Landing {
   }
 
   claim planner.should_roll never called and planner.choose_move never called
+  claim planner.dares_to_roll never called
 
   // Each of your rolls is weighed once, as the game stood before it and as it really landed.
   // None of Bobo's is.
@@ -243,14 +244,14 @@ fn roll_dice(edit show: Game, edit gambles: List<Gamble>) -> Landing {
   landing
 }
 
-fn play_turn(edit show: Game, edit gambles: List<Gamble>, edit notebook: Notebook) {
+fn play_turn(edit show: Game, nerve: Nerve, edit gambles: List<Gamble>, edit notebook: Notebook) {
   claim identical(gambles, old gambles + gambles_taken())
   claim notebook.judged == old notebook.judged + choices_judged()
 
   Player.tell(narration.turn_heading(show))
   if show.is_last_turn() { Player.tell(narration.last_turn(show)) }
 
-  while will_roll(show, edit notebook) {
+  while will_roll(show, nerve, edit notebook) {
     invariant identical(gambles, old gambles + gambles_taken())
     invariant notebook.judged == old notebook.judged + choices_judged()
 
@@ -263,7 +264,7 @@ fn play_turn(edit show: Game, edit gambles: List<Gamble>, edit notebook: Noteboo
   show.bank()
 }
 
-pub fn perform(opener: Clown, is_coaching: Bool = false) {
+pub fn perform(opener: Clown, is_coaching: Bool = false, nerve: Nerve = planner.full_nerve) {
   // No roll exists until a clown has chosen to make it.
   claim never uses Cup except [roll_dice]
   claim before roll_dice(rolling) {
@@ -295,7 +296,7 @@ pub fn perform(opener: Clown, is_coaching: Bool = false) {
   Player.tell("ALMOST FALLING OFF\n\n{narration.rules}")
   var show = Game.new(opener), gambles = List<Gamble>(), notebook = Notebook { is_coaching }
   while not show.is_over {
-    play_turn(edit show, edit gambles, edit notebook) catch Quit(_) { break }
+    play_turn(edit show, nerve, edit gambles, edit notebook) catch Quit(_) { break }
   }
 
   Player.tell(narration.ending(show))
