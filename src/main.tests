@@ -613,6 +613,30 @@ test "a beginner can beat a nerve of 5" with scenarios {
   })
 }
 
+test "a nervous Bobo doesn't bank a loss on the last turn" with scenarios {
+  typed = "s6 l65 f32, r, s6 l1 f6, b, s6 l53 f61, r, s6 f5, b, s6 l31 f3, r, s5 l1 f4, b,"
+    + " s4 l11 f33, r, s6 l4 f21, b, s6 l6 f31, r, s6 l5 f44, b, s5 l42 f2, r, s5 l1 f2, r,"
+    + " s3 f32, b"
+  with_tool(() => {
+    // Bobo has 216 unbanked, and is 241 behind.
+    (_, some(rest)) = transcript("--seed 189 --first --nerve 5", typed).cut_text("Honk!")
+      else panic("they didn't meet")
+    expect rest.contains("With 3 dice, my chance of falling is 1/2 (about 50%). Hold my nose!")
+    expect rest.contains("You 1009, Bobo 1050 | Bobo wins!")
+  })
+}
+
+test "nor does it give up a better chance of winning after it opens the last round" with scenarios {
+  typed = "s4 l32 f4, r, s5 l21 f5, b, s6 l53 f51, r, s6 f32, b, s5 l51 f5, r, s6 l1 f55, r,"
+    + " s6 l3 f6, b, s6 l52 f52, r, s6 l6 f3, r, s6 l31 f5, b, s6 l63 f44, r, s6 f32, b, q"
+  with_tool(() => {
+    // Banking would leave Bobo just 92 ahead.
+    (_, some(rest)) =
+      transcript("--seed 140 --nerve 5", typed).cut_text("Honk!") else panic("they didn't meet")
+    expect rest.contains("With 2 dice, my chance of falling is 5/18 (about 28%). Hold my nose!")
+  })
+}
+
 test "a nerve that isn't a whole number from 0 to 100 is refused" with scenarios {
   value = each("101", "-1", "2.5", "low", "", "99999999999999999999", "--first")
   with_tool(() => {

@@ -116,6 +116,7 @@ fn Bet.is_told_by(self, story: [Str]) -> Bool {
 }
 
 type Referee {
+  nerve: Int,
   is_yours: Bool = false,
   banked: [Int; 2] = [0, 0],  // Bobo's, and yours
   turns: [Int; 2] = [0, 0],
@@ -255,7 +256,7 @@ fn Referee.check_move(edit self, line: Str) {
   if after.is_last_turn() { expect solver.best(after.model()) == best }
 }
 
-// Checks a choice of Bobo's, or one that's hinted at.
+// Checks a choice that's hinted at, or one of Bobo's that's within its nerve.
 fn Referee.check_choice(edit self, will_roll: Bool) {
   if @has_opener_met() {
     expect will_roll == @openers_solver.should_roll(@opener())
@@ -278,6 +279,25 @@ fn Referee.check_choice(edit self, will_roll: Bool) {
   expect solver.best(now) == if will_roll { solver.rolling(now) } else { now.banking() }
 }
 
+// Whether the next roll is called for by winning, and not just by applause.
+fn Referee.is_roll_to_win(edit self) -> Bool {
+  if @has_opener_met() {
+    return @openers_solver.rolling(@opener()).0 > @openers_solver.banking(@opener()).0
+  }
+
+  if @is_last_turn() { return @model().points_gained() > 0 }
+  var solver = Solver()
+  not @is_openers_turn() and solver.is_sure_win(@model(), @gap)
+}
+
+fn Referee.check_bobos_choice(edit self, will_roll: Bool) {
+  if 100 * @risk() > @nerve * 7776 {
+    expect will_roll == @is_roll_to_win()
+  } else {
+    @check_choice(will_roll)
+  }
+}
+
 fn Referee.see(edit self, line: Str) {
   if line.starts_with("=== Round") {
     @start_turn(line)
@@ -286,7 +306,7 @@ fn Referee.see(edit self, line: Str) {
   } else if line.contains("chance of falling is") {
     expect stated_risk(line) == @risk()
     if not @is_yours { expect numbers(line)[0] == 5 - @rolls }
-    if not @is_yours and @rolls > 0 { @check_choice(not line.contains("Not for me")) }
+    if not @is_yours and @rolls > 0 { @check_bobos_choice(not line.contains("Not for me")) }
   } else if line.starts_with("You roll") or line.starts_with("Bobo rolls") {
     expect not @is_done and @hand.is_empty() and bracketed(line).size == 5 - @rolls
     @hand = bracketed(line)
@@ -355,8 +375,8 @@ fn Referee.check_review(self, heard: [Text]) {
 const notes_heading = "The ringmaster's notes: "
 
 // Checks all that was printed in a show.
-fn check_show(heard: [Text]) {
-  var referee = Referee {}
+fn check_show(heard: [Text], nerve: Int = 100) {
+  var referee = Referee { nerve }
   start = heard.find_where(line => line.starts_with("===")) else panic("no turn began")
   for line in heard[start..] { referee.see(line) }
   expect referee.is_over
@@ -492,8 +512,8 @@ fn closing_notes(notes: [Note], choices: Int) -> List<Text> {
 }
 
 // Checks a coached show in which a hint came before each choice, and returns its slips.
-fn check_notes(heard: [Text]) -> List<Note> {
-  var referee = Referee {}, marker = Marker(), notes = List<Note>(), choices = 0
+fn check_notes(heard: [Text], nerve: Int = 100) -> List<Note> {
+  var referee = Referee { nerve }, marker = Marker(), notes = List<Note>(), choices = 0
   var hint = "", coached = List<Text>()
   start = heard.find_where(line => line.starts_with("===")) else panic("no turn began")
   end = heard.find_where(line => line.starts_with(notes_heading)) else panic("there are no notes")
@@ -523,10 +543,13 @@ fn check_notes(heard: [Text]) -> List<Note> {
   notes
 }
 
-fn understudys_show(seed: Int, opener: Clown) -> List<Text> {
+fn understudys_show(seed: Int, opener: Clown, nerve: Int = 100) -> List<Text> {
   var cup = FairCup { rng: random.stream(seed, 0) }
   var player = Understudy { rng: random.stream(seed, 1) }
-  with Cup = edit cup, Player = edit player { stage.perform(opener, is_coaching: true) }
+  with Cup = edit cup, Player = edit player {
+    stage.perform(opener, is_coaching: true, nerve: nerve)
+  }
+
   player.heard
 }
 
@@ -544,4 +567,13 @@ test "so they do in shows with a slip that's about winning" {
     (74, Clown.bobo, "a sure loss"),
   )
   expect check_notes(understudys_show(seed, opener)).any(note => note.lines[2].contains(words))
+}
+
+// The referee only uses the nerve to check Bobo's choices to roll or bank.
+test "nerve changes no move of Bobo's, and no hint, verdict or slip" {
+  set_time_limit(120s)
+  (seed, nerve) = each((1, 0), (2, 5), (3, 20))
+  heard = understudys_show(seed, each(Clown.all), nerve)
+  check_show(heard, nerve)
+  expect not check_notes(heard, nerve).is_empty()
 }
