@@ -176,6 +176,13 @@ fn will_roll(show: Game, nerve: Nerve, edit notebook: Notebook) -> Bool {
     you_choose_to_roll returned result
   }
 
+  // Bobo goes by its nerve, which has no part in your turn.
+  claim if succeeds and show.turn.clown == :bobo and 0 < show.turn.dice_left < odds.max_dice {
+    result == planner.dares_to_roll(show, nerve)
+  }
+
+  claim if show.turn.clown == :you { planner.dares_to_roll never called }
+
   // Each answer that you give is judged once, and nothing else is.
   claim slips.judge.calls.size
     == Int(succeeds and show.turn.clown == :you and 0 < show.turn.dice_left < odds.max_dice)
@@ -275,6 +282,10 @@ pub fn perform(opener: Clown, is_coaching: Bool = false, nerve: Nerve = planner.
 
   // Applause is only banked by a clown who has just chosen not to roll.
   claim before Game.bank(banking) { last will_roll(asked) returned false and asked == banking }
+
+  // Bobo has the same nerve all through the show, and it's only consulted about rolling.
+  claim before will_roll(_, given) { given == nerve }
+  claim never uses planner.dares_to_roll except [will_roll]
 
   // The show goes on until it's over, unless you leave.
   claim before narration.ending(ended) { ended.is_over or play_turn failed _ }
