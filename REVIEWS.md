@@ -35,3 +35,40 @@ player. Commas separate the lines that are typed, and chances of winning are the
    `s6 l14 f3,r,s6 f11,r,s5,r,s3 f3,b,s4 l2 f123,r,s5 f2,r,s5 f2,r,s6 l1,b,s6 l42 f1,r,s6 f1,r,s6,b,s6 l5 f31,r,s5 f3,r,s5 l5 f5,b,s6 l6 f42,r,s5 f44,r`.
    Bobo rolls at a 5/6 chance of falling, for a 0.02% chance of winning. That roll isn't for applause, so
    the ticket allows it, but a beginner may not expect it.
+
+## 2027-01-07, second review, of commit 0bb5789
+**No bug found.** This looked where the review above didn't. All but the staged positions were tried on the
+built program.
+
+- 3,460 whole shows were checked against another new exact model, from both seats and at nerves from 0 to
+  100. This one includes how applause decides between equal chances of winning, every line of the closing
+  review and notes, and that each picture has both clowns. Nothing disagreed.
+- 1,860 of those were steered toward close finishes or wild rolls. They had 7 tied shows, about 5,000
+  hints and choices of Bobo's that came down to applause, 119 sure wins by a short step, 31 ties for the
+  third costliest slip, every kind of slip, and every verdict about winning. The longest wait was 2.0
+  seconds.
+- The other 1,600 bear out README.md's advice. Played by the hints, the opener won 54% of 1,000 shows, and
+  all but five took five or six rounds. A player who grabs the most applause, and rolls at under a 25%
+  chance of falling, won 39 of 200 shows at nerve 100, 81 at nerve 5, and all 200 at nerve 0.
+- The search for a sure win was timed in 1,435 staged positions near a level finish, in a copy of the code.
+  It took 0.3 seconds at most. Judging an opener's roll of four dice took 1.6 at most, in 160 positions.
+- A real terminal: Ctrl-D (in the middle of a line too), Ctrl-C, stopping and resuming, arrow keys and a
+  hang-up. Ctrl-C ends the program at once, with no review or seed. Also a non-blocking input, a full disk
+  for the output, replaying unseeded shows from their closing line, and the cases in TICKET.md.
+
+### For the owner to decide
+The five above still stand. These two also follow the written rules, so they aren't bugs.
+
+6. **The coach can blame a move by counting on a roll that it then forbids.** With `--seed 1605 --coach`,
+   type
+   `s6 l6 f42,r,s6 l1 f4,r,s5 l4 f321,r,s6 f2,r,s5 l1 f5,b,s5 l4 f2,r,s4 f2,r,s5,r,s5,b,s5 l41 f4,r,s4 f21,r,s5 f1,b,s5 l4 f22,r,h,s6 l6 f51`.
+   You have 160 to bank, and are told that `step 6` was better, by 26.9 applause. But after `step 6` the
+   hint is to bank 88, and rolling is "heading for a sure loss". With 4 for each of its 12 pips, that's 136,
+   so your move was 24 better. NOTES.md values a move by the better of banking and rolling, even where its
+   rule 9 forbids the roll. Of 500 shows played second by the hints, 4 had such a hint, each when far behind.
+7. **An opener who is about to meet can be blamed for protecting a lead.** With
+   `--seed 1394 --first --coach`, type
+   `s5 l53 f21,r,s6 f2,r,s4 f4,b,s5 l31 f5,r,s4 f4,r,s3 f31,r,s6,b,s6 l3 f41,r,s4 f322,r,s6 f1,b,s4 l2 f22,r,s5 l2 f4,r,s5 l1,r,s6 l1,b,s6 l4 f3,r,s4 f4,r,s5 f2,h,b`.
+   You're one pace from Bobo, and banking leaves you 302 ahead. The hint is `roll`, and the bank is a slip
+   that "cost 5.9 applause". By the model, banking wins about 98% of the time, and rolling about 94%. It's
+   the limit behind 2, but here it gives a slip. Of 29 such hints to roll, this was the most harmful.
