@@ -344,6 +344,39 @@ test "Bobo banks a good lead after it opens the last round" with scenarios {
   })
 }
 
+test "an opener is told to meet with the move that wins most often" with scenarios {
+  typed = "s6 l42, r, s6, r, s2 f23, b, s5 l4 f22, r, s6 f1, r, s5 f2, r, s3 f2, b, s6 l6 f42, r,"
+    + " s5 f12, r, s5 f2, b, s5 l5 f43, r, s5 l1 f5, r, s5 f13, b, s6 l3 f26, r, h, q"
+  with_tool(() => {
+    // You hold [6 5 5 5]. Passing two has a 61.226% chance, and using them all 38.662%.
+    expect hints(transcript("--seed 183 --first", typed)) == ["step 5 flail 5"]
+  })
+}
+
+test "that may be with a shorter step, and meeting another way is no slip" with scenarios {
+  typed = "s5 l33 f1, r, s6, r, s3 f21, b, s4 l3, r, s6 l3, r, s6 l1 f1, b, s5 l4 f41, r, s6 f3, r,"
+    + " s3 f32, b, s6 l2, r, s5, r, s6 l3 f1, r, s6 l62 f31, r, s6 f11, r, s5 f3, b, s4 l42 f2, r,"
+    + " h, s5 l2 f3, q"
+  with_tool(() => {
+    // You hold [5 4 3 2]. The hint has a 53.229% chance, and your move 42.960%.
+    printed = transcript("--seed 724 --first --coach", typed)
+    expect hints(printed) == ["step 4 flail 2"]
+    expect notes_in(printed) == "The ringmaster's notes: 0 slips in 33 choices."
+  })
+}
+
+test "when Bobo opens, it meets with the move that wins most often" with scenarios {
+  typed = "s6 l4 f42, r, s5 l3 f55, b, s5 l31 f31, r, s6 f1, r, s5 l1 f4, b, s6 l43 f5, r, s5 f4,"
+    + " r, s4 f21, b, s6 l32 f6, r, s4 l22 f2, r, s5 l2 f22, r, s6 f2, b, q"
+  with_tool(() => {
+    // This has a 77.836% chance. The best for applause, step 6 lean 3 flail 1, has 75.970%.
+    expect transcript("--seed 31", typed).contains("""
+      Bobo rolls [6 3 1 1] against a pull of 4 (lean 3 + wobble 1).
+        Bobo: step 6 lean 1 1, and [3] to your wobble.
+      """)
+  })
+}
+
 // The ringmaster's notes, which have a blank line before them, and another before the seed.
 fn notes_in(printed: Str) -> Text {
   heading = "The ringmaster's notes: "
