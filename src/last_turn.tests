@@ -69,8 +69,9 @@ fn draw_ending(
   draw_approach(edit rng, show, gap, dice_left)
 }
 
-// Returns the turn of an opener who has met. It may be behind, or too far ahead to be caught.
-fn draw_openers_finish(edit rng: random.Rng, clown: Clown, dice_left: Int) -> Game {
+// Returns the turn of an opener who has met, or is `gap` paces short of it. It may be behind, or
+// too far ahead to be caught.
+fn draw_openers_finish(edit rng: random.Rng, clown: Clown, dice_left: Int, gap: Int = 0) -> Game {
   var show = Game.new(clown)
 
   // Eight such rounds bring the lead near the most that a turn can earn, where a sure win can be
@@ -79,7 +80,7 @@ fn draw_openers_finish(edit rng: random.Rng, clown: Clown, dice_left: Int) -> Ga
 
   show.stroll(1)
   show.widen_lead(rng.between(1, 6), [rng.between(1, 6), rng.between(1, 6)])
-  draw_approach(edit rng, show, gap: 0, dice_left)
+  draw_approach(edit rng, show, gap, dice_left)
 }
 
 // Walks on from the start of one clown's turn, and returns a turn of the other's.
@@ -248,6 +249,36 @@ test "an opener who has met banks, if rolling changes neither its chance nor its
   show.bank()
   for _ in 0..4 { show.perform(6) }
   expect show.gap() == 0 and not planner.should_roll(show)
+}
+
+// Rolls for an opener who is about to meet, and checks the move that Bobo or a hint would make.
+// Returns whether it met.
+fn check_openers_meeting(edit rng: random.Rng, dice_left: Int) -> Bool {
+  gap = rng.between(1, 6)
+  var show = draw_openers_finish(edit rng, Clown.all[rng.below(2)], dice_left, gap)
+  hand: List<Face> = List.filled_by(dice_left, _ => rng.between(1, 6))
+  if show.roll(hand) == :fell { return false }
+
+  start = opener_of(show)
+  _ = show.play(planner.choose_move(show))
+  if show.gap() > 0 { return false }
+
+  var solver = OpenerSolver()
+  expect solver.best(opener_of(show)) == solver.best_with(start, hand, gap)
+  true
+}
+
+test "an opener's move that meets has the best chance of those, and then the most applause" (
+  seed: Int,
+) {
+  var rng = random.new(seed)
+  for dice_left in [1, 2, 2, 3] { _ = check_openers_meeting(edit rng, dice_left) }
+}
+
+test "that's so with four dice, too" {
+  set_time_limit(120s)
+  var rng = random.new(each(1..=8))
+  while not check_openers_meeting(edit rng, dice_left: 4) {}
 }
 
 test "an opener's move that meets only rules out getting ahead if every move would" (seed: Int) {

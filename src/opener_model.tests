@@ -22,7 +22,7 @@ pub fn Opener.new(turn: Model, passed: [Int]) -> Opener {
 }
 
 // Returns where each move that holds leads, and the dice that it passes.
-fn moves(turn: Model, roll: [Int]) -> List<(Model, List<Face>)> {
+fn moves(turn: Model, roll: [Int], shortest_step: Int = 1) -> List<(Model, List<Face>)> {
   var found = List<(Model, List<Face>)>()
   for choice in 0..2.pow(roll.size) {
     var kept = List<Int>(), passed = List<Int>()
@@ -30,7 +30,9 @@ fn moves(turn: Model, roll: [Int]) -> List<(Model, List<Face>)> {
       if choice / 2.pow(at) % 2 == 1 { kept.push(die) } else { passed.push(die) }
     }
 
-    for (_, next) in turn.moves(kept, may_pass: false) { found.push_unique((next, faces(passed))) }
+    for (step, next) in turn.moves(kept, may_pass: false) {
+      if step >= shortest_step { found.push_unique((next, faces(passed))) }
+    }
   }
 
   found
@@ -95,9 +97,10 @@ pub fn OpenerSolver.best(edit self, now: Opener) -> OpenerScore {
   if now.turn.wobbles.is_empty() { @banking(now) } else { max(@banking(now), @rolling(now)) }
 }
 
-// The same, with these dice in hand. It's none for a fall.
-pub fn OpenerSolver.best_with(edit self, now: Opener, hand: [Int]) -> OpenerScore? {
-  moves(now.turn, hand)
+// The same, with these dice in hand, for the moves that leave the clowns together. It's none if no
+// such move holds.
+pub fn OpenerSolver.best_with(edit self, now: Opener, hand: [Int], gap: Int = 0) -> OpenerScore? {
+  moves(now.turn, hand, shortest_step: gap)
     .map(((turn, passed)) => @best(Opener { turn, passed: now.passed.plus(passed) }))
     .max()
 }

@@ -243,6 +243,11 @@ fn Referee.check_move(edit self, line: Str) {
   if @is_openers_turn() {
     has_hope = moves.any(((step, next)) => step < @gap or solver.can_get_ahead(next))
     expect (after.gap > 0 or solver.can_get_ahead(after.model())) == has_hope
+    if after.gap == 0 and @hand.size <= 4 {
+      expect @openers_solver.best(after.opener())
+        == @openers_solver.best_with(@opener(), @hand, @gap)
+    }
+
     return
   }
 
