@@ -281,7 +281,7 @@ test "that's so with four dice, too" {
   while not check_openers_meeting(edit rng, dice_left: 4) {}
 }
 
-test "an opener's move that meets only rules out getting ahead if every move would" (seed: Int) {
+test "an opener only meets with no way to get ahead if every move would" (seed: Int) {
   var rng = random.new(seed)
   for dice_left in [2, 2, 2, 2, 3, 3, 3, 4] {
     gap = rng.between(1, 6)
@@ -290,11 +290,26 @@ test "an opener's move that meets only rules out getting ahead if every move wou
     if show.roll(hand) == :fell { continue }
 
     var solver = Solver()
-    has_hope =
-      model_of(show).moves(hand).any(((step, next)) => step < gap or solver.can_get_ahead(next))
+    hopeful =
+      model_of(show).moves(hand).filter(((step, next)) => step < gap or solver.can_get_ahead(next))
     _ = show.play(planner.choose_move(show))
-    expect (show.gap() > 0 or solver.can_get_ahead(model_of(show))) == has_hope
+    expect (show.gap() > 0 or hopeful.any(((step, _)) => step >= gap)) == not hopeful.is_empty()
   }
+}
+
+test "an opener meets with a move that can only tie, if that's its best chance" {
+  var show = Game.new(:bobo)
+  show.stroll(17)
+  for _ in 0..3 { show.widen_lead(5, [5]) }
+  show.widen_lead(5, [])
+  show.stroll(1)
+  show.perform(5, [3])
+  for _ in 0..2 { show.perform(5) }
+
+  // Bobo is 75 behind. With the 6 it could reach 81, which you're sure to overtake. With the 4 it
+  // could reach 75, and the 6 that it passes could make you fall.
+  _ = show.roll([6, 4])
+  expect show.gap() == 3 and planner.choose_move(show) == Move { step: 4 }
 }
 
 test "nobody rolls who could only fall, or meet and lose, and other rolls go by applause" (
@@ -526,6 +541,34 @@ fn scene_of(show: Game) -> Scene {
     passed: show.turn.passed.map(die => Int(die)),
     gap: show.gap(),
     opens: show.turn.clown == show.opener,
+  }
+}
+
+test "applause and wobble decide whether an opener meets, and how it does with five dice" (
+  seed: Int,
+) {
+  var rng = random.new(seed)
+  for dice_left in [2, 3, rng.between(4, 5)] {
+    var show =
+      draw_ending(edit rng, Clown.all[rng.below(2)], rng.between(1, 6), dice_left, opens: true)
+    hand: List<Face> = List.filled_by(dice_left, _ => rng.between(1, 6))
+    if show.roll(hand) == :fell { continue }
+
+    scene = scene_of(show)
+    var solver = Solver(), marker = Marker()
+    moves = possible.safe_moves(show.turn.stance(), hand).map(((move, _)) => Choice.assign(move))
+    hopeful =
+      moves.filter(move => not scene.meets(move) or solver.can_get_ahead(scene.after(move).turn))
+    allowed = if hopeful.is_empty() { moves } else { hopeful }
+    most = allowed.map(move => marker.worth(scene, move)).max()
+    best = allowed.filter(move => marker.worth(scene, move) == most)
+
+    chosen = slips.hint(show)
+    expect if scene.meets(chosen) and dice_left <= 4 {
+      best.any(move => scene.meets(move))
+    } else {
+      best.has(chosen)
+    }
   }
 }
 

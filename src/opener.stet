@@ -1,5 +1,5 @@
-// The play of an opener who has met. The rival's reply depends on the wobble as well as the lead,
-// so unlike the planner's search, this one follows which dice are passed.
+// The play of an opener who has met, or is meeting. The rival's reply depends on the wobble as well
+// as the lead, so unlike the planner's search, this one follows which dice are passed.
 import ./balance { Feat, Move, Stance }
 import ./dice { Face, Pile }
 import ./game { Game }
@@ -128,9 +128,9 @@ pub fn should_roll(show: Game) -> Bool uses nothing {
   search.rolling(Position.of(show)) > search.ending(Position.of(show))
 }
 
-// Returns none if there are no moves.
+// Each of the moves has to leave the clowns together. Returns none if there are no moves.
 pub fn best_move(show: Game, moves: [(Move, Feat)]) -> Move? uses nothing {
-  require show.is_openers_last_turn()
+  require show.turn.clown == show.opener, moves.all(((move, _)) => move.step >= show.gap())
 
   var search = Search { show }
   (move, _) = try moves.max_by(((_, feat)) => search.choosing(Position.of(show).after(feat)))

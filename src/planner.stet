@@ -292,13 +292,17 @@ fn best_plan(turn: Turn, aim: Goal, moves: [(Move, Feat)]) -> Plan? {
   plans.max_by(plan => plan.worth)
 }
 
-// Until it has met, the opener plays for applause and wobble. But it can't win without ending the
-// turn ahead, so it avoids meeting with a move that rules that out.
+// Applause and wobble decide whether the opener meets. But it can't win without ending the turn
+// ahead, so it doesn't count a meeting move that rules that out.
 fn openers_move(show: Game, moves: [(Move, Feat)]) -> Move? {
   var search = Search { turn: show.turn, goal: :beat(show.deficit() + 1) }
   hopeful = moves.filter(((move, feat)) => move.step < show.gap() or search.after(feat).winning > 0)
 
-  best_plan(show.turn, :most_applause, if hopeful.is_empty() { moves } else { hopeful })?.move
+  plan = try best_plan(show.turn, :most_applause, if hopeful.is_empty() { moves } else { hopeful })
+
+  // If it meets, it does so to win. With five dice, that search would take too long.
+  if plan.move.step < show.gap() or show.turn.dice_left == odds.max_dice { return plan.move }
+  opener.best_move(show, moves.filter(((move, _)) => move.step >= show.gap()))
 }
 
 // The clown who goes second ends the show by meeting, and then plays to win.

@@ -241,11 +241,13 @@ fn Referee.check_move(edit self, line: Str) {
   }
 
   if @is_openers_turn() {
-    has_hope = moves.any(((step, next)) => step < @gap or solver.can_get_ahead(next))
-    expect (after.gap > 0 or solver.can_get_ahead(after.model())) == has_hope
+    hopeful = moves.filter(((step, next)) => step < @gap or solver.can_get_ahead(next))
     if after.gap == 0 and @hand.size <= 4 {
+      expect hopeful.is_empty() or hopeful.any(((step, _)) => step >= @gap)
       expect @openers_solver.best(after.opener())
         == @openers_solver.best_with(@opener(), @hand, @gap)
+    } else {
+      expect (after.gap > 0 or solver.can_get_ahead(after.model())) == not hopeful.is_empty()
     }
 
     return
@@ -566,7 +568,7 @@ test "the coach and the notes tell just the slips that the model finds" {
 test "so they do in shows with a slip that's about winning" {
   set_time_limit(120s)
   (seed, opener, words) = each(
-    (22, Clown.you, "cut your chance"),
+    (26, Clown.you, "cut your chance"),
     (28, Clown.bobo, "cut your chance"),
     (38, Clown.bobo, "a sure win"),
     (74, Clown.bobo, "a sure loss"),

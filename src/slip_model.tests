@@ -9,7 +9,7 @@ import ./slips { Choice, Harm }
 pub data Scene { turn: Model, hand: List<Int>, passed: List<Int>, gap: Int, opens: Bool }
 
 // Only a move changes the scene.
-fn Scene.after(self, choice: Choice) -> Scene {
+pub fn Scene.after(self, choice: Choice) -> Scene {
   :assign(move) = choice else return self
   var rest = copy @hand
   for die in [move.step] + move.lean + move.flail {
@@ -28,7 +28,7 @@ fn Scene.after(self, choice: Choice) -> Scene {
   }
 }
 
-fn Scene.meets(self, choice: Choice) -> Bool { choice is :assign(move) and move.step >= @gap }
+pub fn Scene.meets(self, choice: Choice) -> Bool { choice is :assign(move) and move.step >= @gap }
 
 // Remembers its answers. All that it's asked has to be about one turn.
 pub type Marker {
@@ -40,7 +40,7 @@ pub type Marker {
 pub fn Marker.new() -> Marker { Marker {} }
 
 // The choice's worth in applause, added up over all the ways.
-fn Marker.worth(edit self, scene: Scene, choice: Choice) -> Int {
+pub fn Marker.worth(edit self, scene: Scene, choice: Choice) -> Int {
   next = scene.after(choice)
   match choice {
     :bank => ways * scene.turn.unbanked

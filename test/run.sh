@@ -26,6 +26,14 @@ grep -qF 'You chose bank. Better was roll.' out
 echo "$typed,r,s4 l1 f32" | tr , '\n' | (ulimit -t 6; "$PROGRAM" --first --seed 77 --coach) > out
 sed -n '/^Honk!/,/^===/p' out | grep -qF 'That cut your chance of winning'
 
+# The largest search for a move that meets is with four dice, upright on a nearly still wire. It's made
+# for the hint, and again to judge the move.
+typed='s1 l1,r,s6 l6 f1,r,s6 f1,b,s6 l6 f32,r,s6 f11,r,s6 f5,b,s6 l3 f5,r,s6 l11 f5,b,s5 l41 f33,r'
+typed="$typed,s6 l1 f3,r,s4 l1 f3,b,s6 l6 f4,r,s6 l1 f3,r,s5 f2,b,s1 f5531,r"
+echo "$typed,h,s6" | tr , '\n' | (ulimit -t 3; "$PROGRAM" --first --seed 750 --coach) > out
+grep -qF 'whispers: step 5 lean 4' out
+grep -q '^Honk!' out
+
 # Input that can't be read is reported.
 code=0
 "$PROGRAM" < . > out 2> err || code=$?
