@@ -633,6 +633,42 @@ test "that's so with four dice or five, too" {
   _ = check_slips(edit rng, draw_ending(edit rng, :you, gap, dice_left))
 }
 
+test "no slip costs more than the hint brings without a roll that could force a meeting" (
+  seed: Int,
+) {
+  var rng = random.new(seed)
+  for gap in 1..=12 {
+    show = draw_ending(edit rng, :you, gap, rng.between(1, 3), opens: rng.below(2) == 0)
+    var marker = Marker()
+    for slip in check_slips(edit rng, show) {
+      :applause(tenths) = slip.harm else continue
+      scene = Scene { ..scene_of(show), hand: slip.turn.hand.map(die => Int(die)) }
+      hinted = scene.after(slip.better)
+      if hinted.gap > 6 { continue }
+
+      // This is what the hint is worth if the turn stops there.
+      stopping = ways * (hinted.turn.unbanked + 4 * (hinted.passed.sum() - scene.passed.sum()))
+      expect ways * (2 * tenths - 1) <= 20 * (stopping - marker.worth(scene, slip.chosen))
+    }
+  }
+}
+
+test "a hint doesn't count on a roll that's worth just as much as banking" {
+  (step, harm): (Face, slips.Harm?) = each((5, some(slips.Harm.applause(220))), (4, none))
+  var show = Game.new(:you)
+  show.stroll(20)
+  show.widen_lead(4, [])
+  show.perform(6, [2])
+  show.perform(6)
+  show.perform(step)
+
+  // The hint leaves 44 unbanked, or 42. The last die would lose that on a 1, and earn 44 in all on
+  // its other faces.
+  _ = show.roll([6, 5])
+  expect slips.hint(show) == :assign(Move { step: 5 })
+  expect slips.judge(show, :assign(Move { step: 6, flail: [5] }))?.harm == harm
+}
+
 test "an opener who has met slips just when it lowers its chance of winning" {
   set_time_limit(120s)
   var rng = random.new(1)

@@ -84,6 +84,15 @@ fn Marker.is_sure_loss(edit self, scene: Scene, choice: Choice) -> Bool {
   }
 }
 
+fn Marker.counts_on_a_close_roll(edit self, scene: Scene, hint: Choice) -> Bool {
+  next = scene.after(hint)
+  1 <= next.gap <= 6 and match hint {
+    :bank => false
+    :roll => true
+    :assign(_) => not next.turn.wobbles.is_empty() and @worth(next, :roll) > @worth(next, :bank)
+  }
+}
+
 // Returns none if the choice is no slip.
 pub fn Marker.harm(edit self, scene: Scene, choice: Choice, hint: Choice) -> Harm? {
   is_second = not scene.opens
@@ -98,6 +107,7 @@ pub fn Marker.harm(edit self, scene: Scene, choice: Choice, hint: Choice) -> Har
 
   if is_second and @is_sure_loss(scene, choice) { return :sure_loss }
   if scene.meets(choice) or scene.meets(hint) { return none }
+  if @counts_on_a_close_roll(scene, hint) { return none }
 
   twentieths = 20 * (@worth(scene, hint) - @worth(scene, choice)) / ways
   if twentieths >= 19 { :applause((twentieths + 1) / 2) } else { none }

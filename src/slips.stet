@@ -36,12 +36,15 @@ pub type Harm =
 // `turn` is as it was before the choice.
 pub data Slip { round: Size, turn: Turn, chosen: Choice, better: Choice, harm: Harm }
 
+// An average over the rolls after a turn's first is a whole number of these parts. Going back to
+// that number removes the float's error, which could tip a tie or an exact half either way.
+fn in_parts(applause: F64) -> Int {
+  (applause * F64(ways(4))).round().to_int() else panic("a turn's applause is small")
+}
+
 // Returns none if this loss of applause rounds to less than 1.0.
 fn cost(applause: F64) -> Harm? {
-  // An average over the rolls after a turn's first is a whole number of these parts. Going back to
-  // that number removes the float's error, which could tip an exact half either way.
-  parts = (applause * F64(ways(4))).round().to_int() else panic("a turn's applause is small")
-  tenths = (10 * parts + ways(4) / 2).floor_div(ways(4))
+  tenths = (10 * in_parts(applause) + ways(4) / 2).floor_div(ways(4))
   if tenths >= 10 { :applause(tenths) } else { none }
 }
 
@@ -134,6 +137,20 @@ pub fn judge(show: Game, chosen: Choice) -> Slip? uses nothing {
   claim if result?.harm == :sure_loss { show.turn.unbanked < show.deficit() }
   claim if result?.harm is some(:sure_loss | :sure_win_lost) {
     show.turn.clown != show.opener and show.gap() > 0
+  }
+
+  // Nobody is blamed for applause that depends on a roll within six paces of the rival.
+  claim if result is some(slip) and slip.harm is :applause(_) {
+    match slip.better {
+      :bank => true
+      :roll => show.gap() > 6
+      :assign(move) => {
+        next = after(show, move)
+        next.gap() > 6
+          or next.turn.dice_left == 0
+          or in_parts(planner.gain_from_rolling(next.turn, :most_applause).applause) <= 0
+      }
+    }
   }
 
   (better, harm) = try match chosen {
