@@ -29,6 +29,8 @@ None.
     printed mentions nerve.
 18. When an opener meets with four dice or fewer, no other move that meets has a better chance of winning
     than Bobo's or the hint's.
+19. Before we meet, I'm never blamed for applause that I'd only get if my next roll were made within six
+    paces of Bobo.
 
 ## Other rules
 - The wire is 150 paces long, and a step walks as many paces as its die shows. Clowns who have met step
@@ -77,11 +79,14 @@ None.
   3. You go second, and meet with no chance to win or tie, or choose a roll that could hold, but only by
      doing that. It's a slip.
   4. Your move or the hinted move meets. It's no slip.
-  5. It's a slip if it costs 1.0 or more: the hint's worth less yours, rounded to one decimal place, with
+  5. The hint counts on a roll at one to six paces: it's `roll` there, or it's a move that leaves that gap
+     and some dice, after which rolling is worth more applause than banking, even if the hint would then
+     forbid that roll. It's no slip.
+  6. It's a slip if it costs 1.0 or more: the hint's worth less yours, rounded to one decimal place, with
      a half going up. Banking is worth the unbanked applause, and rolling what you'd bank in this turn on
      average, playing on for the most applause. A move is worth the better of those two after it, plus 4
      for each pip that it passes.
-- The ringmaster's notes count every slip, and add up the rounded costs of rule 5's, by what you chose.
+- The ringmaster's notes count every slip, and add up the rounded costs of rule 6's, by what you chose.
   They tell its three costliest (of equal rounded costs, the earlier) and every slip of rules 1 to 3, in
   the order played.
 - `--coach` prints a slip's last two lines before anything else that follows the choice, and indents them

@@ -703,6 +703,12 @@ test "the clown who goes second makes each of the ten kinds of slip" {
     found.append(check_slips(edit rng, show))
   }
 
+  // Those are all within six paces, where banking is no slip for applause.
+  expect not kinds_of(found).has("bank: applause")
+  for _ in 0..5 {
+    found.append(check_slips(edit rng, draw_ending(edit rng, :you, 7, 2)))
+  }
+
   expect kinds_of(found).size == 10
 }
 

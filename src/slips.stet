@@ -57,6 +57,14 @@ fn after(take show: Game, move: Move) -> Game {
   show
 }
 
+// Whether the next roll's step could force the clowns to meet. Applause can't settle whether to
+// make such a roll, so nobody is blamed for missing what it would earn.
+fn is_within_a_step(show: Game) -> Bool { show.gap() <= 6 }
+
+fn is_worth_rolling(turn: Turn) -> Bool {
+  turn.dice_left > 0 and in_parts(planner.gain_from_rolling(turn, :most_applause).applause) > 0
+}
+
 // Compares the games that two moves lead to. The first rule that fits decides.
 fn moves_harm(show: Game, yours: Game, hinted: Game) -> Harm? {
   claim if result == :sure_loss { yours.turn.unbanked < yours.deficit() }
@@ -73,6 +81,7 @@ fn moves_harm(show: Game, yours: Game, hinted: Game) -> Harm? {
 
   // Applause can't be weighed against ending the show, and the chances aren't worked out here.
   if yours.gap() == 0 or hinted.gap() == 0 { return none }
+  if is_within_a_step(hinted) and is_worth_rolling(hinted.turn) { return none }
 
   cost(planner.applause_and_wobble(hinted.turn) - planner.applause_and_wobble(yours.turn))
 }
@@ -99,6 +108,7 @@ fn judge_answer(show: Game, will_roll: Bool) -> (Choice, Harm)? {
   if will_roll == planner.should_roll(show) { return none }
   if planner.has_sure_win(show) { return (other, :sure_win_lost) }
   if planner.rolling_only_loses(show) { return (other, :sure_loss) }
+  if other == :roll and is_within_a_step(show) { return none }
 
   gain = planner.gain_from_rolling(show.turn, :most_applause).applause
   (other, try cost(if will_roll { -gain } else { gain }))
