@@ -51,9 +51,9 @@ None.
   of winning, however likely the fall. A roll that leaves that chance as it is, as in a show that's
   already won or lost, is for applause, so nerve applies. It applies to all rolls before the meeting, where
   a roll toward a sure win is always safe.
-- An opener meets if its best move for applause and wobble does. That leaves out the moves that meet with no
-  way to get ahead, unless there are no others. With four dice or fewer, it then takes the best chance of all the
-  moves that meet, even one that can only tie, and of equal chances the most applause on average.
+- An opener meets if its best move for applause and wobble does. That leaves out the moves that meet with
+  no way to get ahead, unless there are no others. With four dice or fewer, it then takes the best chance
+  of all the moves that meet, even one that can only tie, and of equal chances the most applause on average.
 - A sure win by meeting comes before one by stepping short. Of the short steps that are sure to win, Bobo
   takes the one that earns most at once.
 - A hint is what Bobo would do at a nerve of 100, and costs nothing.
