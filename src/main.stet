@@ -1,9 +1,7 @@
 // Connects the show to the terminal and to a cup of dice.
 import cli
 import io
-import random
-import ./dice { Face }
-import ./odds { DiceCount }
+import ./cup { SeededCup }
 import ./planner { Nerve, full_nerve }
 import ./stage { Cup, Player }
 
@@ -17,19 +15,6 @@ data Options {
 }
 
 Options is cli.Cli { nerve as "--nerve N", seed as "--seed N" }
-
-type SeededCup { rng: random.Rng }
-
-SeededCup is Cup {
-  fn throw(edit self, count: DiceCount) -> List<Face> {
-    // Each die is a draw of its own, from 1 to 6.
-    claim before random.Rng.between(_, low, high) { low == 1 and high == 6 }
-    claim random.Rng.between.calls.size == count
-    claim every at, die in result { random.Rng.between.calls[at].result == die }
-
-    List.filled_by(count, _ => @rng.between(1, 6))
-  }
-}
 
 type Keyboard { input: io.Reader, failure: io.Error? = none }
 
@@ -49,7 +34,7 @@ Keyboard is Player {
 fn main() -> u8 {
   options = cli.read<Options>("almost-falling-off") catch e { return cli.report(e) }
   seed = options.seed else Random.below(1_000_000_000)
-  var cup = SeededCup { rng: random.new(seed) }, keyboard = Keyboard { input: io.stdin() }
+  var cup = SeededCup(seed), keyboard = Keyboard { input: io.stdin() }
   with Cup = edit cup, Player = edit keyboard {
     stage.perform(
       if options.first { :you } else { :bobo },

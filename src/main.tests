@@ -1,8 +1,9 @@
 // These tests run the real main on a simulated machine.
 import server/scenarios { becomes_true, run_command, start_command }
 import ./narration
-
-fn with_tool(scene: fn()) { scenarios.run(main, autostart: false, scene) }
+import ./shows/transcripts {
+  bobos_banks, bobos_words, costs_in, hints, notes_in, story, transcript, with_tool,
+}
 
 test "the seed that's shown at the end gives the same show" with scenarios {
   with_tool(() => {
@@ -38,15 +39,6 @@ test "a line that isn't UTF-8 is just a mistake" with scenarios {
 
 test "a bad option is refused" with scenarios {
   with_tool(() => { expect run_command("--seed x").exit_code == 2 })
-}
-
-// Returns what a show prints. Commas separate the lines that are typed.
-fn transcript(options: Str, typed: Str) -> Text {
-  run_command(options, input: typed.replace(", ", "\n") + "\n").stdout
-}
-
-fn hints(printed: Str) -> List<Text> {
-  printed.lines().filter_map(line => line.strip_prefix("The ringmaster whispers: "))
 }
 
 test "the hint plays to win when any step makes the clowns meet" with scenarios {
@@ -257,14 +249,6 @@ test "an opener who has met is told to roll or bank by the chance of winning" wi
   })
 }
 
-// The review's three lines on its "boldest" or "worst" gamble.
-fn story(printed: Str, title: Str) -> List<Text> {
-  lines = printed.lines()
-  heading = lines.find_where(line => line.starts_with("Your ") and line.contains(title))
-    else panic("there was no gamble")
-  [lines[heading + 1], lines[heading + 2], lines[heading + 3]]
-}
-
 test "the review praises an opener's roll that raised its chance of winning" with scenarios {
   with_tool(() => {
     printed = openers_right_roll()
@@ -377,14 +361,6 @@ test "when Bobo opens, it meets with the move that wins most often" with scenari
   })
 }
 
-// The ringmaster's notes, which have a blank line before them, and another before the seed.
-fn notes_in(printed: Str) -> Text {
-  heading = "The ringmaster's notes: "
-  (_, some(rest)) = printed.cut_text("\n\n{heading}") else panic("there are no notes")
-  (notes, some(_)) = rest.cut_text("\n\nTo play with") else panic("the seed doesn't follow them")
-  heading + notes
-}
-
 test "the notes tell of a greedy move and a timid bank, though you took no gambles" with scenarios {
   with_tool(() => {
     printed = transcript("--seed 7", "s6 l6 f43, b, q")
@@ -429,10 +405,6 @@ test "the notes tell the three costliest slips, in the order played" with scenar
       """
     expect costs_in(notes) == ["49.7", "54.7", "32.0"]
   })
-}
-
-fn costs_in(printed: Str) -> List<Text> {
-  printed.lines().filter_map(line => (try line.strip_prefix("  That cost ")).cut(' ').0)
 }
 
 test "the notes also tell each slip of the last turn" with scenarios {
@@ -638,14 +610,6 @@ test "--help tells of the coach and the notes" with scenarios {
   })
 }
 
-fn bobos_words(printed: Str) -> List<Text> {
-  printed.lines().filter_map(line => (try line.strip_prefix("Bobo: \"")).trim_suffix("\""))
-}
-
-fn bobos_banks(printed: Str) -> List<Int> {
-  printed.lines().filter_map(line => (try line.cut_text("Bobo banks ").1).cut(' ').0.to_int())
-}
-
 test "a nervous Bobo plays as ever, until a chance is above its nerve" with scenarios {
   with_tool(() => {
     printed = transcript("--seed 7 --nerve 4", "q")
@@ -758,75 +722,6 @@ test "a nerve that isn't a whole number from 0 to 100 is refused" with scenarios
 
 test "--help tells of nerve" with scenarios {
   with_tool(() => { expect run_command("--help").stdout.contains("--nerve N") })
-}
-
-fn cup_for(seed: Int) -> SeededCup { SeededCup { rng: random.new(seed) } }
-
-// Whether these throws are spread over all the ways that they can land as fair dice would be. Their
-// chi-squared has to be within five standard deviations of its mean, so too even a spread fails
-// too.
-fn looks_fair(throws: [List<Face>]) -> Bool {
-  var times = List.filled(6.pow(throws[0].size), 0)
-  for throw in throws {
-    var way = 0
-    for die in throw { way = 6 * way + die - 1 }
-    times[way] += 1
-  }
-
-  expected = F64(throws.size) / F64(times.size)
-  var chi_squared = 0.0
-  for seen in times { chi_squared += (F64(seen) - expected).powi(2) / expected }
-  freedom = F64(times.size - 1)
-  (chi_squared - freedom).abs() < 5.0 * (2.0 * freedom).sqrt()
-}
-
-test "every way that a throw can land is as likely as any other" {
-  count = each(1..=odds.max_dice)
-  var cup = cup_for(each(0, 7, 999_999_999))
-  expect looks_fair(List.filled_by(80_000, _ => cup.throw(count)))
-}
-
-test "no die says anything about another, in its own turn or the next" {
-  var cup = cup_for(1)
-  counts: List<DiceCount> = [5, 4, 3, 2, 1, 5, 4, 3, 2, 1]
-  rounds = List.filled_by(3000, _ => counts.flat_map(count => cup.throw(count)))
-  for second in 0..counts.sum() {
-    for first in 0..second {
-      expect looks_fair(rounds.map(round => [round[first], round[second]]))
-    }
-  }
-}
-
-test "the first throw of a show is fair, over all seeds" {
-  expect looks_fair(List.filled_by(80_000, seed => cup_for(seed).throw(5)))
-}
-
-test "a die that's slightly loaded, or that sometimes copies another, doesn't look fair" {
-  var cup = cup_for(1)
-  loaded: List<List<Face>> =
-    List.filled_by(80_000, at => if at % 50 == 0 { [6] } else { cup.throw(1) })
-  expect not looks_fair(loaded)
-
-  copied: List<List<Face>> = List.filled_by(3000, at => {
-    pair = cup.throw(2)
-    if at % 10 == 0 { [pair[0], pair[0]] } else { pair }
-  })
-
-  expect not looks_fair(copied)
-}
-
-test "a show's rolls are that cup's throws, in order" with scenarios {
-  seed = each(-1, 0, 1, 2, 999_999_999)
-  with_tool(() => {
-    rolls = run_command("--seed {seed}").stdout.lines().filter(line => line.contains("] against"))
-    expect rolls.size >= 2
-
-    var cup = cup_for(seed)
-    for line in rolls {
-      shown = (line.cut('[').1 else "").cut(']').0
-      expect shown == dice.spaced(dice.biggest_first(cup.throw(shown.words().count())))
-    }
-  })
 }
 
 test "each show that's given no seed has new dice" with scenarios {
