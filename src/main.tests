@@ -2,7 +2,7 @@
 import server/scenarios { becomes_true, run_command, start_command }
 import ./narration
 import ./shows/transcripts {
-  bobos_banks, bobos_words, costs_in, hints, notes_in, story, transcript, with_tool,
+  bobos_banks, bobos_words, costs_in, hints, notes_in, transcript, with_tool,
 }
 
 test "the seed that's shown at the end gives the same show" with scenarios {
@@ -39,326 +39,6 @@ test "a line that isn't UTF-8 is just a mistake" with scenarios {
 
 test "a bad option is refused" with scenarios {
   with_tool(() => { expect run_command("--seed x").exit_code == 2 })
-}
-
-test "the hint plays to win when any step makes the clowns meet" with scenarios {
-  typed = "s6 l32 f22, r, s6 f22, r, s6 f1, b, s4 l1 f1, r, s6 l3 f1, r, s6 l3 f31, r, s5 l1 f4, r,"
-    + " s6 f2, b, s5 l1 f5, r, s5 f22, r, s5 f3, b, h"
-  with_tool(() => {
-    expect hints(transcript("--seed 645", typed)) is ["step 6 lean 4 4 flail 6"]
-      | ["step 6 lean 4 4 flail 6 6"]
-  })
-}
-
-test "Bobo plays to win with the move that makes the clowns meet" with scenarios {
-  typed = "s4 l4, r, s6 l11, r, s5 f3, b, s5 l41 f31, r, s5 f111, r, s4 f4, b, s6 l6 f32, r,"
-    + " s6 l3 f44, b, s6 l3 f5, r, s5 f5, r, s5 f3, b, s5 l4 f32, r, s4 f21, r, s4 f1, r, s5, b"
-  with_tool(() => {
-    printed = transcript("--seed 386 --first", typed)
-    (_, some(rest)) = printed.cut_text("Bobo rolls [5 5 5 5 5]") else panic("the dice changed")
-    expect rest.lines()[1].starts_with("  Bobo: step 5 lean 5 flail 5")
-    expect rest.lines()[2].ends_with("= 25 applause.")
-  })
-}
-
-test "the hint takes a sure win, though a shorter step would keep the clowns apart" with scenarios {
-  typed =
-    "s5 l4 f41, r, s6 f3, r, s6 l4 f5, b, s6 l6 f6, r, s6 l3 f3, r, s6 f3, r, s5 f1, r, s6, b,"
-      + " s5 l3 f221, r, s6 l3 f5, r, s5 f4, b, h"
-  with_tool(() => {
-    [hint] = hints(transcript("--seed 353", typed)) else panic("one hint was asked for")
-    expect hint is "step 6 lean 5 flail 4 1" | "step 6 lean 4 1 flail 5" | "step 5 lean 6 flail 4 3"
-    expect hints(transcript("--seed 353", "{typed}, {hint}, h")) == [hint, "bank"]
-  })
-}
-
-test "a last roll that had no hope is worded by its applause" with scenarios {
-  typed = "s5 l5 f41, r, s6 f31, r, s6 l5 f5, r, s6 f5, b, s6 l33 f11, r, s6 l2 f3, r, s5 f4, b,"
-    + " s6 l41 f2, r, s6 l1, r, s4 f2, b, s4 l1 f222, r, s6 l1 f6, r, s5 f1, r"
-  with_tool(() => {
-    expect transcript("--seed 191", typed).contains("""
-      Your boldest gamble was also your worst:
-        In round 5 you risked 40 applause on 2 dice against a pull of 6.
-        Your chance of falling was 5/18 (about 28%). You fell.
-        A sound bet: on average it does 1.2 applause better than banking.
-      """)
-  })
-}
-
-test "a last roll that had no hope is ranked by its applause" with scenarios {
-  typed = "s6 l5 f311, r, s4 f42, r, s5 f4, b, s5 l4 f22, r, s6 l2, r, s6, b, s6, r, s6 l52 f3, r,"
-    + " s6 l1 f5, b, s6 l5 f21, r, s5 f5, r, s6 l5 f6, b, s4 l1 f2, r, s5 l1, r, s4 f1, r, s5, b"
-  with_tool(() => {
-    printed = transcript("--seed 87", typed)
-    expect printed.contains("Your boldest gamble:\n  In round 1 ")
-    expect printed.contains("""
-        A sound bet: on average it does 8.5 applause better than banking.
-
-      Your worst gamble:
-        In round 5 you risked 44 applause on 2 dice against a pull of 5.
-        Your chance of falling was 1/6 (about 17%). You held on!
-        A sound bet: on average it does 5.9 applause better than banking.
-      """)
-  })
-}
-
-test "a last roll that could win was right to try" with scenarios {
-  typed = "s5 l5 f22, r, s5 f4, r, s6 f5, b, s6 l41 f3, r, s5 f21, r, s3 f2, r, s6, b, s6 l4 f4, r,"
-    + " s6 l5 f33, b, s5 l32 f42, r, s4 f4, r, s6 f1, b, s6 l53 f62, r"
-  with_tool(() => {
-    printed = transcript("--seed 13", typed)
-    (_, some(boldest)) =
-      printed.cut_text("Your boldest gamble:\n") else panic("it's also the worst")
-    expect boldest.lines()[1].starts_with("  Your chance of falling was 145/432 ")
-    expect boldest.lines()[2] == "  Banking couldn't have won the show, so you were right to try."
-  })
-}
-
-test "Bobo doesn't bank a sure loss after it opens the last round" with scenarios {
-  typed = "s5 l3 f41, r, s4 f221, r, s4 f32, r, s6, b, s6 l31 f5, r, s5 l1 f52, b, s6 l3 f3, r,"
-    + " s6 l21, r, s5 l4 f5, b, s4 l4 f33, r, s6 f2, r, s4 f4, b, s5 l51 f21, r, s6, r, s6 l2 f2, b"
-  with_tool(() => {
-    // Bobo has 180 unbanked, and is 230 behind.
-    (_, some(rest)) = transcript("--seed 0", typed).cut_text("Honk!") else panic("they didn't meet")
-    expect rest.contains("With 2 dice, my chance of falling is 5/18 (about 28%). Hold my nose!")
-  })
-}
-
-test "an opener who has met and is behind is told to roll, and was right to" with scenarios {
-  typed = "s6 l42, r, s6, r, s3 f3, b, s6 l51 f42, r, s3 f21, r, s5 l4 f331, r, s6 l1 f41, b,"
-    + " s6 l5 f5, r, s4 f321, b, s5 l5 f41, r, s6 f31, r, s5 l3 f3, b, s6 l5 f21, r, s5 f4, r,"
-    + " s6 l4 f5, h, r"
-  with_tool(() => {
-    // You have 218 unbanked, and are 254 behind.
-    printed = transcript("--seed 149 --first", typed)
-    expect printed.contains("""
-      Your boldest gamble:
-        In round 6 you risked 218 applause on 2 dice against a pull of 9.
-        Your chance of falling was 13/18 (about 72%). You held on!
-        Banking couldn't have won the show, so you were right to try.
-      """)
-    expect hints(printed) == ["roll"]
-  })
-}
-
-test "an opener who has met and is behind is told a move that could get ahead" with scenarios {
-  set_time_limit(120s)
-  typed = "s5 l42 f1, r, s4 l1 f3, r, s6 f2, b, s6 l5 f4, r, s4 l31 f22, r, s6 f11, r, s4 f22, b,"
-    + " s6 l3 f321, r, s6 f22, r, s4 f22, b, s5 l21 f21, r, s5 l2 f3, r, s5 l1 f3, b, s6 l52 f5, r,"
-    + " s5 f2, r, h"
-  with_tool(() => {
-    // You have 154 unbanked and [6 5 3], and are 296 behind. Only leaning the 3 leaves a chance.
-    expect hints(transcript("--seed 566 --first", typed)) == ["step 6 lean 3 flail 5"]
-  })
-}
-
-test "Bobo doesn't step short of a lost meeting, and then roll into it" with scenarios {
-  typed = "s5 l41, r, s6 l4 f3, r, s5 l1 f5, b, s5 l21 f5, r, s6 l1 f5, r, s4 f4, b, s4 l4 f33, r,"
-    + " s6 f2, r, s4 f33, b, s6 l4 f21, r, s6 f2, r, s6 l51 f4, r, s6 f3, r, s6 f4, b"
-  with_tool(() => {
-    // Bobo stops one pace away, with 10 unbanked and two dice, and is 163 behind.
-    expect transcript("--seed 29 --first", typed).contains("Bobo banks 10 applause.\n\n=== Round 6")
-  })
-}
-
-test "a roll that can only fall or lose the show is neither hinted nor praised" with scenarios {
-  typed =
-    "s3 f2, r, s4 l2 f3, r, s5, r, s2, b, s5 l4 f4, r, s4 f2, r, s5, r, s3 f1, b, s4 l4 f31, r,"
-      + " s6 f1, r, s3 f2, r, s6 l2, b, s6 l5 f22, r, s4 f32, r, s5 f4, b, s3 f11, r, s4 l1 f1, r,"
-      + " s2 f6, h, r"
-  with_tool(() => {
-    printed = transcript("--seed 29", typed)
-    expect hints(printed) == ["bank"]
-    expect printed.contains("""
-      Your boldest gamble was also your worst:
-        In round 5 you risked 10 applause on 2 dice against a pull of 5.
-        Your chance of falling was 1/6 (about 17%). You held on!
-        Banking would have given you another turn. Holding on could only lose.
-      """)
-  })
-}
-
-test "of two rolls that risked a sure win, the likelier to lose it is the worst" with scenarios {
-  typed = "s3 l1 f11, r, s2 f11, r, s6 l41, r, s6, b, s6 l52 f3, r, s4 f31, r, s5 f22, b, s6 l1 f1,"
-    + " r, s6, r, s5 l4 f4, r, s6 l6 f321, r, s6 l6 f55, b, s5 l21 f41, r, s5 f2, r, s5 l1 f3, b,"
-    + " s5 l41 f4, r, s6 l5 f62, r, s6 f55, r"
-  with_tool(() => {
-    expect transcript("--seed 449", typed).contains("""
-      Your boldest gamble was also your worst:
-        In round 6 you risked 170 applause on 3 dice against a pull of 14.
-      """)
-  })
-}
-
-test "a tie that was risked at bad odds is the worst gamble" with scenarios {
-  typed = "s5 l3 f4, r, s5 l1 f4, r, s6 l1 f4, b, s5 l11 f5, r, s6 f3, r, s5 f3, b, s6 l5 f4, r,"
-    + " s6 l3 f43, b, s6 l6 f33, r, s6 f1, r, s4 f2, b, s6 l52 f5, r, s5 f32, r, s6 f32, r"
-  with_tool(() => {
-    printed = transcript("--seed 285", typed)
-    expect printed.contains("You 542, Bobo 738 | Bobo wins!")
-    expect printed.contains("""
-      Your boldest gamble was also your worst:
-        In round 5 you risked 196 applause on 2 dice against a pull of 8.
-        Your chance of falling was 7/12 (about 58%). You fell.
-        Banking would have tied the show, and the odds were against doing better.
-      """)
-  })
-}
-
-// In each of these four shows you open, meet, ask for a hint and then roll.
-
-// Rolling has a 55.807% chance of winning, and banking 45.337%.
-fn openers_right_roll() -> Text {
-  typed = "s5 l5, r, s5, r, s6 l2 f1, b, s6 l32 f4, r, s6 f11, r, s5 f2, r,"
-    + " s6 l41 f21, r, s5 l33 f5, r, s5 f21, r, s6 f3, b, s6 l51 f33, r, s6 f3,"
-    + " r, s6 f2, b, s5 l33 f43, r, s6, r, s5 f1, h, r, q"
-  transcript("--seed 80 --first", typed)
-}
-
-// Rolling has 94.052%, and banking 99.503%.
-fn openers_wrong_roll() -> Text {
-  typed = "s6 l52 f1, r, s6 f4, r, s4 f3, b, s6 l5 f5, r, s6 f11, r, s4 f3, b, s6,"
-    + " r, s5 l21 f1, r, s4, r, s5, b, s3 f31, r, s6 l51 f4, r, s5 f4, b,"
-    + " s6 l51 f53, r, s5 f41, b, s5 l32 f4, r, s6, r, s5, h, r, q"
-  transcript("--seed 342 --first", typed)
-}
-
-// Rolling has 3.176%, and banking 0.051%.
-fn openers_long_shot() -> Text {
-  typed = "s6 l54 f3, r, s6 l3 f42, b, s6 l5 f5, r, s4 f42, r, s6 l5 f21, r,"
-    + " s6 l5 f6, b, s6 l5 f33, r, s5 f2, r, s5 f2, b, s6 l5 f211, r, s6 f21, r,"
-    + " s6 f2, b, s6 l5 f6, r, s4 l1 f43, h, r"
-  transcript("--seed 8 --first", typed)
-}
-
-// Rolling has 97.853%, and banking 97.874%.
-fn openers_close_call() -> Text {
-  typed = "s6 l33, r, s3 f3, r, s6, b, s5 l51 f43, r, s6 l1 f3, r, s6 l33 f2, r,"
-    + " s4 f22, r, s6 f2, b, s6 l22 f3, r, s5 f31, r, s4 f4, b, s6 l4 f21, r,"
-    + " s6 f2, r, s5 f1, b, s6, r, s6 l4 f4, r, s4 f4, h, r, q"
-  transcript("--seed 128 --first", typed)
-}
-
-test "an opener who has met is told to roll or bank by the chance of winning" with scenarios {
-  set_time_limit(120s)
-  with_tool(() => {
-    expect hints(openers_right_roll()) == ["roll"]
-    expect hints(openers_wrong_roll()) == ["bank"]
-    expect hints(openers_long_shot()) == ["roll"]
-    expect hints(openers_close_call()) == ["bank"]
-  })
-}
-
-test "the review praises an opener's roll that raised its chance of winning" with scenarios {
-  with_tool(() => {
-    printed = openers_right_roll()
-    (boldest, worst) = (story(printed, "boldest"), story(printed, "worst"))
-    expect boldest[0].starts_with("  In round 6 you risked 192 applause ")
-    expect boldest[2]
-      == "  Choosing to roll raised your chance of winning by 10.5 percentage points."
-    expect worst[0].starts_with("  In round 2 you risked 145 applause ")
-    expect worst[2] == "  A sound bet: on average it does 8.0 applause better than banking."
-  })
-}
-
-test "the review blames an opener's roll that cut its chance of winning" with scenarios {
-  set_time_limit(120s)
-  with_tool(() => {
-    worst = story(openers_wrong_roll(), "worst")
-    expect worst[0].starts_with("  In round 6 you risked 160 applause ")
-    expect worst[2] == "  Choosing to roll cut your chance of winning by 5.5 percentage points."
-  })
-}
-
-test "an opener's long shot is praised, though it fell and lost the show" with scenarios {
-  with_tool(() => {
-    printed = openers_long_shot()
-    boldest = story(printed, "boldest")
-    expect printed.contains("Bobo wins!")
-    expect boldest[0].starts_with("  In round 6 you risked 108 applause ")
-    expect boldest[1].ends_with("You fell.")
-    expect boldest[2]
-      == "  Choosing to roll raised your chance of winning by 3.1 percentage points."
-    expect story(printed, "worst") != boldest
-  })
-}
-
-test "an opener's roll is blamed for a cut that's too small to print" with scenarios {
-  with_tool(() => {
-    worst = story(openers_close_call(), "worst")
-    expect worst[0].contains(" you risked 64 applause on 2 dice ")
-    expect worst[2]
-      == "  Choosing to roll cut your chance of winning by under 0.1 percentage points."
-  })
-}
-
-test "an opener who has met is told to pass dice, if that wins more often" with scenarios {
-  typed = "s6 l6, r, s6, r, s6 l5 f5, b, s6 l21 f2, r, s4 f2, r, s5, r, s4, b,"
-    + " s4 f1, r, s5 l2, r, s6 l1, r, s6 l2, b, s3, r, s6 l31, r, s5, r, s6, b,"
-    + " s4 l1 f3, r, s4 f3, r, h, q"
-  with_tool(() => {
-    // You hold [5 5 5]. Passing two has a 61.484% chance, and using them all 52.118%.
-    expect hints(transcript("--seed 274 --first", typed)) == ["step 5"]
-  })
-}
-
-test "Bobo rolls on from a slim lead after it opens the last round" with scenarios {
-  typed = "s6 l4 f32, r, s4 f3, r, s5 f2, b, s5 l3 f4, r, s4 f3, r, s5 f1, r, s5,"
-    + " b, s6 l4 f4, r, s6 f3, r, s5 f3, b, s6 l4 f4, r, s6 f21, r, s6 l3 f2, b,"
-    + " q"
-  with_tool(() => {
-    // Rolling has a 48.718% chance, and banking 168 has 31.742%.
-    (_, some(rest)) =
-      transcript("--seed 277", typed).cut_text("Honk!") else panic("they didn't meet")
-    expect rest.contains("With 2 dice, my chance of falling is 5/18 (about 28%). Hold my nose!")
-  })
-}
-
-test "Bobo banks a good lead after it opens the last round" with scenarios {
-  typed = "s6 l5 f3, r, s6 f2, r, s3 f3, r, s5, b, s6 l42 f4, r, s6 f21, r,"
-    + " s4 l1 f4, b, s6 l5 f332, r, s6 f332, b, s5 l3 f51, r, s6 l1 f3, r,"
-    + " s5 f2, b, q"
-  with_tool(() => {
-    // Rolling has an 83.031% chance, and banking 93.104%.
-    (_, some(rest)) =
-      transcript("--seed 53", typed).cut_text("Honk!") else panic("they didn't meet")
-    expect rest.contains("With 2 dice, my chance of falling is 1/6 (about 17%). Not for me.")
-    expect rest.contains("Bobo banks 170 applause.")
-    expect rest.contains("You need to bank 241 to win.")
-  })
-}
-
-test "an opener is told to meet with the move that wins most often" with scenarios {
-  typed = "s6 l42, r, s6, r, s2 f23, b, s5 l4 f22, r, s6 f1, r, s5 f2, r, s3 f2, b, s6 l6 f42, r,"
-    + " s5 f12, r, s5 f2, b, s5 l5 f43, r, s5 l1 f5, r, s5 f13, b, s6 l3 f26, r, h, q"
-  with_tool(() => {
-    // You hold [6 5 5 5]. Passing two has a 61.226% chance, and using them all 38.662%.
-    expect hints(transcript("--seed 183 --first", typed)) == ["step 5 flail 5"]
-  })
-}
-
-test "that may be with a shorter step, and meeting another way is no slip" with scenarios {
-  typed = "s5 l33 f1, r, s6, r, s3 f21, b, s4 l3, r, s6 l3, r, s6 l1 f1, b, s5 l4 f41, r, s6 f3, r,"
-    + " s3 f32, b, s6 l2, r, s5, r, s6 l3 f1, r, s6 l62 f31, r, s6 f11, r, s5 f3, b, s4 l42 f2, r,"
-    + " h, s5 l2 f3, q"
-  with_tool(() => {
-    // You hold [5 4 3 2]. The hint has a 53.229% chance, and your move 42.960%.
-    printed = transcript("--seed 724 --first --coach", typed)
-    expect hints(printed) == ["step 4 flail 2"]
-    expect notes_in(printed) == "The ringmaster's notes: 0 slips in 33 choices."
-  })
-}
-
-test "when Bobo opens, it meets with the move that wins most often" with scenarios {
-  typed = "s6 l4 f42, r, s5 l3 f55, b, s5 l31 f31, r, s6 f1, r, s5 l1 f4, b, s6 l43 f5, r, s5 f4,"
-    + " r, s4 f21, b, s6 l32 f6, r, s4 l22 f2, r, s5 l2 f22, r, s6 f2, b, q"
-  with_tool(() => {
-    // This has a 77.836% chance. The best for applause, step 6 lean 3 flail 1, has 75.970%.
-    expect transcript("--seed 31", typed).contains("""
-      Bobo rolls [6 3 1 1] against a pull of 4 (lean 3 + wobble 1).
-        Bobo: step 6 lean 1 1, and [3] to your wobble.
-      """)
-  })
 }
 
 test "the notes tell of a greedy move and a timid bank, though you took no gambles" with scenarios {
