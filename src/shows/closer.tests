@@ -1,6 +1,6 @@
 // Shows in which Bobo or a hint plays the last round for the clown who goes second.
 import server/scenarios
-import ./transcripts { hints, transcript, with_tool }
+import ./transcripts { bobos_banks, bobos_words, hints, transcript, with_tool }
 
 test "the hint plays to win when any step makes the clowns meet" with scenarios {
   typed = "s6 l32 f22, r, s6 f22, r, s6 f1, b, s4 l1 f1, r, s6 l3 f1, r, s6 l3 f31, r, s5 l1 f4, r,"
@@ -56,5 +56,19 @@ test "a roll that can only fall or lose the show is neither hinted nor praised" 
         Your chance of falling was 1/6 (about 17%). You held on!
         Banking would have given you another turn. Holding on could only lose.
       """)
+  })
+}
+
+test "Bobo settles for a tie, rather than roll at bad odds" with scenarios {
+  typed = "s1, r, s2, r, s2, r, s1, r, s2, s6 l64 f53, r, s5 f222, b, s6 l221 f6, r, s5 f5, b,"
+    + " s6 l43 f6, r, s5 f31, r, s6 f1, b, s6 l6 f31, r, s6 f22, r, s6 f11, b, s1 f11, r,"
+    + " s6 l6 f2, r, s5 f4, b"
+  with_tool(() => {
+    printed = transcript("--seed 514 --first", typed)
+    expect printed.contains("Bobo needs to bank 205 to win.")
+    expect bobos_words(printed).last()
+      == "With 2 dice, my chance of falling is 13/18 (about 72%). Not for me."
+    expect bobos_banks(printed).last() == 204
+    expect printed.contains("=== The curtain falls | You 800, Bobo 800 | It's a tie! ===")
   })
 }

@@ -1,7 +1,7 @@
-// Shows in which you go second, and the review judges your gambles on the last turn. The verdicts
+// Shows in which you go second, and the review judges your gambles. The verdicts
 // on an opener's are in opener.tests.
 import server/scenarios
-import ./transcripts { transcript, with_tool }
+import ./transcripts { notes_in, transcript, with_tool }
 
 test "a last roll that had no hope is worded by its applause" with scenarios {
   typed = "s5 l5 f41, r, s6 f31, r, s6 l5 f5, r, s6 f5, b, s6 l33 f11, r, s6 l2 f3, r, s5 f4, b,"
@@ -69,5 +69,20 @@ test "a tie that was risked at bad odds is the worst gamble" with scenarios {
         Your chance of falling was 7/12 (about 58%). You fell.
         Banking would have tied the show, and the odds were against doing better.
       """)
+  })
+}
+
+test "an even bet does about as well as banking" with scenarios {
+  typed = "s6 l32 f6, r, s6 l1 f6, b, s6 l32 f5, r, s1 f4, r, s6 l2, r, s3, r, s2, r, s6,"
+    + " s6 l55 f42, r, s5 f42, b, s3 f4, r, s5 l1, r, s6, r, s4, b"
+  with_tool(() => {
+    printed = transcript("--seed 621", typed)
+    expect printed.contains("""
+      Your boldest gamble was also your worst:
+        In round 3 you risked 44 applause on 1 die against a pull of 2.
+        Your chance of falling was 1/6 (about 17%). You held on!
+        On average, that roll does about as well as banking.
+      """)
+    expect notes_in(printed).contains(" 0.0 by rolling.")
   })
 }
