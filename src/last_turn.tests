@@ -6,109 +6,18 @@ import ./game { Clown, Game }
 import ./model { Effect, Model, Solver, ways }
 import ./opener_model { Opener, OpenerSolver, all_points }
 import ./planner
+import ./positions/drawn { draw_close_finish, draw_dice, draw_ending, draw_openers_finish }
+import ./positions/staged { model_of, opener_of, perform, quick_turn, scene_of, stroll, widen_lead }
 import ./possible
 import ./review { Gamble }
 import ./ruling { Ruling }
 import ./slip_model { Marker, Scene }
 import ./slips { Choice, Slip }
 
-fn model_of(show: Game) -> Model {
-  turn = show.turn
-  Model {
-    deficit: show.standing(turn.clown.rival()).banked - show.standing(turn.clown).banked,
-    wobbles: List.filled_by(turn.dice_left, later => turn.wobble(turn.dice_left - later)),
-    lean: turn.lean,
-    unbanked: turn.unbanked,
-  }
-}
-
-fn opener_of(show: Game) -> Opener { Opener(model_of(show), show.turn.passed) }
-
-// Rolls the dice for this move, and sixes to flail with, and plays it.
-fn Game.perform(edit self, step: Face, lean: List<Face> = [], passed: List<Face> = []) {
-  flail: List<Face> = List.filled(@turn.dice_left - 1 - lean.size - passed.size, 6)
-  _ = @roll([step] + lean + flail + passed)
-  _ = @play(Move { step, lean, flail })
-}
-
-// Plays two turns, of which only the first earns anything.
-fn Game.widen_lead(edit self, step: Face, lean: List<Face>) {
-  @perform(step, lean)
-  @bank()
-  @perform(1)
-  @bank()
-}
-
-// Returns a turn of this clown's, with `dice_left` dice to roll next. It goes second, unless it
-// `opens`.
-fn draw_ending(
-  edit rng: random.Rng,
-  clown: Clown,
-  gap: Int,
-  dice_left: Int,
-  opens: Bool = false,
-) -> Game {
-  var show = Game.new(if opens { clown } else { clown.rival() })
-  if opens {
-    show.perform(1)
-    show.bank()
-  }
-
-  for _ in Clown.all {
-    show.perform(rng.between(1, 6), [rng.between(1, 6)])
-    show.bank()
-  }
-
-  for _ in 0..rng.below(9) { show.widen_lead(rng.between(1, 6), [rng.between(1, 6)]) }
-
-  // More dice can make up a bigger lead.
-  if dice_left > 3 {
-    for _ in 0..rng.below(6) { show.widen_lead(6, [rng.between(4, 6), rng.between(1, 6)]) }
-  }
-
-  draw_approach(edit rng, show, gap, dice_left)
-}
-
-// Returns the turn of an opener who has met, or is `gap` paces short of it. It may be behind, or
-// too far ahead to be caught.
-fn draw_openers_finish(edit rng: random.Rng, clown: Clown, dice_left: Int, gap: Int = 0) -> Game {
-  var show = Game.new(clown)
-
-  // Eight such rounds bring the lead near the most that a turn can earn, where a sure win can be
-  // put at risk.
-  for _ in 0..[0, rng.below(4), rng.below(11), 8][rng.below(4)] { show.widen_lead(6, [6, 6]) }
-
-  show.stroll(1)
-  show.widen_lead(rng.between(1, 6), [rng.between(1, 6), rng.between(1, 6)])
-  draw_approach(edit rng, show, gap, dice_left)
-}
-
-// Walks on from the start of one clown's turn, and returns a turn of the other's.
-fn draw_approach(edit rng: random.Rng, take show: Game, gap: Int, dice_left: Int) -> Game {
-  steps: List<Face> = List.filled_by(5 - dice_left, _ => rng.between(3, 6))
-  while show.gap() - steps.sum() - gap > 6 { show.widen_lead(5, []) }
-  passed: List<Face> = List.filled_by(rng.below(5), _ => rng.between(1, 3))
-  show.perform(show.gap() - steps.sum() - gap, [], passed)
-  show.bank()
-
-  for at, step in steps {
-    // What an opener passes shakes the last turn.
-    spare: List<Face> = if show.turn.clown == show.opener and at < 3 and rng.below(2) == 0 {
-      [rng.between(1, 6)]
-    } else {
-      []
-    }
-
-    show.perform(step, if at == 0 { [rng.between(1, 6)] } else { [] }, spare)
-  }
-
-  show
-}
-
 // Rolls the dice that come next, and checks the move that Bobo or a hint would make with them.
 fn check_move(edit rng: random.Rng, take show: Game) {
   gap = show.gap()
-  hand: List<Face> = List.filled_by(show.turn.dice_left, _ => rng.between(1, 6))
+  hand = draw_dice(edit rng, show.turn.dice_left)
   if show.roll(hand) == :fell { return }
 
   var solver = Solver()
@@ -174,14 +83,9 @@ test "the choice to roll or bank on the last turn gives up no chance of winning"
 
 test "a sure win is banked, however much applause a roll of four dice would add" {
   var show = Game.new(:you)
-  for _ in 0..24 {
-    show.perform(6)
-    show.bank()
-  }
-
-  show.perform(6, [1])
-  show.bank()
-  show.perform(2, [5])
+  stroll(edit show, 24)
+  quick_turn(edit show, 6, [1])
+  perform(edit show, 2, [5])
   expect model_of(show).effect() == :risks_a_win and model_of(show).gain() > 0
   expect not planner.should_roll(show)
 }
@@ -209,7 +113,7 @@ fn check_openers_finish(edit rng: random.Rng, dice_left: Int) {
   var solver = OpenerSolver()
   while show.turn.dice_left > 0 {
     expect planner.should_roll(show) == solver.should_roll(opener_of(show))
-    hand: List<Face> = List.filled_by(show.turn.dice_left, _ => rng.between(1, 6))
+    hand = draw_dice(edit rng, show.turn.dice_left)
     if show.roll(hand) == :fell { return }
 
     best = solver.best_with(opener_of(show), hand)
@@ -244,10 +148,9 @@ test "many of the drawn openers could still win or lose" {
 
 test "an opener who has met banks, if rolling changes neither its chance nor its applause" {
   var show = Game.new(:bobo)
-  show.stroll(23)
-  show.perform(6, [1])
-  show.bank()
-  for _ in 0..4 { show.perform(6) }
+  stroll(edit show, 23)
+  quick_turn(edit show, 6, [1])
+  for _ in 0..4 { perform(edit show, 6) }
   expect show.gap() == 0 and not planner.should_roll(show)
 }
 
@@ -256,7 +159,7 @@ test "an opener who has met banks, if rolling changes neither its chance nor its
 fn check_openers_meeting(edit rng: random.Rng, dice_left: Int) -> Bool {
   gap = rng.between(1, 6)
   var show = draw_openers_finish(edit rng, Clown.all[rng.below(2)], dice_left, gap)
-  hand: List<Face> = List.filled_by(dice_left, _ => rng.between(1, 6))
+  hand = draw_dice(edit rng, dice_left)
   if show.roll(hand) == :fell { return false }
 
   start = opener_of(show)
@@ -286,7 +189,7 @@ test "an opener only meets with no way to get ahead if every move would" (seed: 
   for dice_left in [2, 2, 2, 2, 3, 3, 3, 4] {
     gap = rng.between(1, 6)
     var show = draw_ending(edit rng, Clown.all[rng.below(2)], gap, dice_left, opens: true)
-    hand: List<Face> = List.filled_by(dice_left, _ => rng.between(1, 6))
+    hand = draw_dice(edit rng, dice_left)
     if show.roll(hand) == :fell { continue }
 
     var solver = Solver()
@@ -299,12 +202,12 @@ test "an opener only meets with no way to get ahead if every move would" (seed: 
 
 test "an opener meets with a move that can only tie, if that's its best chance" {
   var show = Game.new(:bobo)
-  show.stroll(17)
-  for _ in 0..3 { show.widen_lead(5, [5]) }
-  show.widen_lead(5, [])
-  show.stroll(1)
-  show.perform(5, [3])
-  for _ in 0..2 { show.perform(5) }
+  stroll(edit show, 17)
+  for _ in 0..3 { widen_lead(edit show, 5, [5]) }
+  widen_lead(edit show, 5, [])
+  stroll(edit show, 1)
+  perform(edit show, 5, [3])
+  for _ in 0..2 { perform(edit show, 5) }
 
   // Bobo is 75 behind. With the 6 it could reach 81, which you're sure to overtake. With the 4 it
   // could reach 75, and the 6 that it passes could make you fall.
@@ -379,14 +282,6 @@ test "an opener who has met gets each of its five verdicts, and they rank in ord
   check_verdicts(drawn)
 }
 
-// Plays turns that walk six paces each, and earn nothing.
-fn Game.stroll(edit self, turns: Int) {
-  for _ in 0..turns {
-    @perform(6)
-    @bank()
-  }
-}
-
 fn verdict_on(show: Game) -> Text {
   worst_story([review.gamble(show, :held) else panic("the roll risks nothing")])
 }
@@ -395,27 +290,24 @@ test "an opener wasn't right to try for a lead that the rival is sure to overtak
   // You can reach 68. On a still wire, Bobo is sure to add 16 to its 48 or 54.
   (lean, words): (List<Face>, Str) = each(([4, 4], "right to try"), ([5, 4], "average"))
   var show = Game.new(:you)
-  show.stroll(23)
-  show.perform(6, lean)
-  show.bank()
-  show.perform(6, [4])
-  for _ in 0..3 { show.perform(1) }
+  stroll(edit show, 23)
+  quick_turn(edit show, 6, lean)
+  perform(edit show, 6, [4])
+  for _ in 0..3 { perform(edit show, 1) }
   expect verdict_on(show).contains(words)
 }
 
 test "an opener who is level wasn't right to try, when banking had the better chance" {
   var show = Game.new(:you)
-  show.stroll(1)
-  show.perform(6, [4, 4])
-  show.bank()
-  show.stroll(21)
-  show.perform(3, [], [5, 5, 5, 5])
-  show.perform(3, [], [5])
-  show.bank()
+  stroll(edit show, 1)
+  quick_turn(edit show, 6, [4, 4])
+  stroll(edit show, 21)
+  perform(edit show, 3, [], [5, 5, 5, 5])
+  quick_turn(edit show, 3, [], [5])
 
   // Under nine sixes Bobo often earns nothing, so banking's chance is 6.8%, and rolling's is 4.1%.
-  show.perform(6, [1], [6, 6, 6])
-  for spare in [3, 2, 1] { show.perform(6, [], List.filled(spare, 6)) }
+  perform(edit show, 6, [1], [6, 6, 6])
+  for spare in [3, 2, 1] { perform(edit show, 6, [], List.filled(spare, 6)) }
   expect show.gap() == 0 and show.turn.unbanked == show.deficit()
   expect verdict_on(show).contains("cut your chance of winning by 2.7 percentage points")
 }
@@ -433,11 +325,9 @@ fn Game.finish_with_ones(edit self, nerve: planner.Nerve) {
 
 test "a shorter step is taken when it's the only sure win" {
   var show = Game.new(:you)
-  show.perform(6, [5])
-  show.bank()
-  show.stroll(23)
-  show.perform(1, [], [2])
-  show.bank()
+  quick_turn(edit show, 6, [5])
+  stroll(edit show, 23)
+  quick_turn(edit show, 1, [], [2])
 
   // Bobo is 30 behind. The 5 would meet, for 20. A 4 earns 32, and then a safe roll has to meet.
   _ = show.roll([5, 4, 2, 2, 2])
@@ -449,13 +339,11 @@ test "a shorter step is taken when it's the only sure win" {
 // Returns the start of a turn of Bobo's on a still wire. It goes second, and leads by 6.
 fn bobo_just_ahead(gap: Int) -> Game {
   var show = Game.new(:you)
-  show.stroll(1)
-  show.perform(6, [1])
-  show.bank()
-  show.stroll(20)
-  show.widen_lead(6, [])
-  show.perform(11 - gap)
-  show.bank()
+  stroll(edit show, 1)
+  quick_turn(edit show, 6, [1])
+  stroll(edit show, 20)
+  widen_lead(edit show, 6, [])
+  quick_turn(edit show, 11 - gap)
   show
 }
 
@@ -468,23 +356,8 @@ test "a sure win that's several safe rolls away isn't given up for applause" {
 
 test "a safe roll that wins the show is made, even if it earns nothing" {
   var show = bobo_just_ahead(gap: 5)
-  for _ in 0..4 { show.perform(1) }
+  for _ in 0..4 { perform(edit show, 1) }
   expect planner.should_roll(show) and planner.dares_to_roll(show, nerve: 0)
-}
-
-// Returns the start of a turn of the clown who goes second, with close scores and little wobble.
-fn draw_close_finish(edit rng: random.Rng) -> Game {
-  var show = Game.new(Clown.all[rng.below(2)])
-  for _ in Clown.all {
-    show.perform(3, [rng.between(1, 6)])
-    show.bank()
-  }
-
-  show.stroll(22)
-  show.perform(rng.between(1, 6), [], List.filled_by(rng.below(5), _ => rng.between(1, 3)))
-  show.perform(rng.between(1, 4))
-  show.bank()
-  show
 }
 
 // If the next roll brings a sure win, this plays the turn out as Bobo would, with poor dice.
@@ -515,33 +388,22 @@ test "a sure win is never given up, by a move or by a choice to roll or bank" (s
   var rng = random.new(seed)
   for rolls_made in 0..5 {
     var show = draw_close_finish(edit rng)
-    for _ in 0..rolls_made { show.perform(1) }
+    for _ in 0..rolls_made { perform(edit show, 1) }
     check_sure_win(edit rng, show)
   }
 }
 
 test "a 16% risk of losing a won show is worse than a 3% one, whatever their applause" {
   var show = Game.new(:bobo)
-  show.stroll(24)
-  show.perform(6, [1], [6, 6, 6])
-  show.bank()
-  show.perform(6, [2])
-  show.perform(6)
+  stroll(edit show, 24)
+  quick_turn(edit show, 6, [1], [6, 6, 6])
+  perform(edit show, 6, [2])
+  perform(edit show, 6)
   rash = review.gamble(show, :held) else panic("the roll risks nothing")
-  show.perform(6, [1])
+  perform(edit show, 6, [1])
   slight = review.gamble(show, :held) else panic("the roll risks nothing")
   expect rash.gain > slight.gain and worst_story([slight]).contains("(about 3%)")
   expect worst_story([rash, slight]).contains("(about 16%)")
-}
-
-fn scene_of(show: Game) -> Scene {
-  Scene {
-    turn: model_of(show),
-    hand: show.turn.hand.map(die => Int(die)),
-    passed: show.turn.passed.map(die => Int(die)),
-    gap: show.gap(),
-    opens: show.turn.clown == show.opener,
-  }
 }
 
 test "applause and wobble decide whether an opener meets, and how it does with five dice" (
@@ -551,7 +413,7 @@ test "applause and wobble decide whether an opener meets, and how it does with f
   for dice_left in [2, 3, rng.between(4, 5)] {
     var show =
       draw_ending(edit rng, Clown.all[rng.below(2)], rng.between(1, 6), dice_left, opens: true)
-    hand: List<Face> = List.filled_by(dice_left, _ => rng.between(1, 6))
+    hand = draw_dice(edit rng, dice_left)
     if show.roll(hand) == :fell { continue }
 
     scene = scene_of(show)
@@ -599,7 +461,7 @@ fn check_slips(edit rng: random.Rng, take show: Game) -> List<Slip> {
     check_choices(edit marker, show, [:roll, :bank])
   }
 
-  hand: List<Face> = List.filled_by(show.turn.dice_left, _ => rng.between(1, 6))
+  hand = draw_dice(edit rng, show.turn.dice_left)
   if show.roll(hand) == :fell { return found }
 
   var moves = possible.safe_moves(show.turn.stance(), hand).map(((move, _)) => Choice.assign(move))
@@ -656,11 +518,11 @@ test "no slip costs more than the hint brings without a roll that could force a 
 test "a hint doesn't count on a roll that's worth just as much as banking" {
   (step, harm): (Face, slips.Harm?) = each((5, some(slips.Harm.applause(220))), (4, none))
   var show = Game.new(:you)
-  show.stroll(20)
-  show.widen_lead(4, [])
-  show.perform(6, [2])
-  show.perform(6)
-  show.perform(step)
+  stroll(edit show, 20)
+  widen_lead(edit show, 4, [])
+  perform(edit show, 6, [2])
+  perform(edit show, 6)
+  perform(edit show, step)
 
   // The hint leaves 44 unbanked, or 42. The last die would lose that on a 1, and earn 44 in all on
   // its other faces.
@@ -699,7 +561,7 @@ test "the clown who goes second makes each of the ten kinds of slip" {
     found.append(check_slips(edit rng, draw_ending(edit rng, :you, at % 7, rng.between(1, 2))))
 
     var show = draw_close_finish(edit rng)
-    for _ in 0..rng.between(2, 4) { show.perform(rng.between(1, 3)) }
+    for _ in 0..rng.between(2, 4) { perform(edit show, rng.between(1, 3)) }
     found.append(check_slips(edit rng, show))
   }
 
@@ -769,18 +631,18 @@ test "after it, Bobo makes a roll that raises its chance of winning, whatever it
 test "in a show that's already won or lost, a roll is for applause, so nerve can stop it" {
   (opener, leader) = (each(Clown.all), each(Clown.all))
   var show = Game.new(opener)
-  if leader != opener { show.stroll(1) }
-  for _ in 0..12 { show.widen_lead(6, [6, 6]) }
-  while show.gap() > 12 or show.turn.clown != :bobo { show.stroll(1) }
-  show.perform(6, [3])
-  for _ in 0..2 { show.perform(3) }
+  if leader != opener { stroll(edit show, 1) }
+  for _ in 0..12 { widen_lead(edit show, 6, [6, 6]) }
+  while show.gap() > 12 or show.turn.clown != :bobo { stroll(edit show, 1) }
+  perform(edit show, 6, [3])
+  for _ in 0..2 { perform(edit show, 3) }
   expect show.gap() == 0 and check_nerve(show) == :applause
 }
 
 test "a chance of just the nerve is allowed" {
   var show = Game.new(:bobo)
-  show.perform(1, [4])
-  for _ in 0..3 { show.perform(1) }
+  perform(edit show, 1, [4])
+  for _ in 0..3 { perform(edit show, 1) }
 
   // The last die falls on a 1, 2 or 3.
   expect planner.dares_to_roll(show, 50) and not planner.dares_to_roll(show, 49)

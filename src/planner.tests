@@ -1,6 +1,8 @@
 import random
-import ./dice { Face }
 import ./model { Model, Solver, ways }
+import ./positions/drawn { draw_dice }
+import ./positions/staged { model_of }
+import ./dice
 
 fn is_near(a: F64, b: F64) -> Bool { (a - b).abs() < 1e-9 }
 
@@ -88,27 +90,17 @@ fn best_with_wobble(edit solver: Solver, now: Model, hand: [Int]) -> Int {
   best
 }
 
-fn applause_model(turn: Turn) -> Model {
-  wobbles = model.wobbles_from(turn.shaken_by)
-  Model {
-    deficit: 0,
-    wobbles: wobbles[5 - turn.dice_left..],
-    lean: turn.lean,
-    unbanked: turn.unbanked,
-  }.for_applause()
-}
-
 test "far from the meeting, each move is the best for applause and wobble together" {
   var rng = random.new(each(1..=3)), show = Game.new(:bobo)
   for _ in 0..4 {
     var solver = Solver()
     loop {
-      hand: List<Face> = List.filled_by(show.turn.dice_left, _ => rng.between(1, 6))
+      hand = draw_dice(edit rng, show.turn.dice_left)
       if show.roll(hand) == :fell { break }
 
-      best = best_with_wobble(edit solver, applause_model(show.turn), hand)
+      best = best_with_wobble(edit solver, model_of(show).for_applause(), hand)
       passed = show.play(choose_move(show)).leftovers
-      expect solver.best(applause_model(show.turn)).1 + 4 * ways * passed.sum() == best
+      expect solver.best(model_of(show).for_applause()).1 + 4 * ways * passed.sum() == best
       if show.turn.dice_left == 0 {
         show.bank()
         break
@@ -121,8 +113,7 @@ test "far from the meeting, each move is the best for applause and wobble togeth
 fn winner_against_a_simple_clown(seed: Int) -> game.Clown? {
   var rng = random.new(seed), show = Game.new(if seed % 2 == 0 { :you } else { :bobo })
   while not show.is_over {
-    roll: List<Face> =
-      dice.biggest_first(List.filled_by(show.turn.dice_left, _ => rng.between(1, 6)))
+    roll = dice.biggest_first(draw_dice(edit rng, show.turn.dice_left))
     if show.roll(roll) == :fell { continue }
 
     if show.turn.clown == :bobo {

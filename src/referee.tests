@@ -8,6 +8,7 @@ import ./model { Model, Solver, ways }
 import ./odds { DiceCount }
 import ./opener { certain }
 import ./opener_model { Opener, OpenerSolver }
+import ./positions/drawn { draw_dice }
 import ./ruling { Ruling, numbers }
 import ./slip_model { Marker, Scene }
 import ./slips { Choice, Harm }
@@ -16,9 +17,7 @@ import ./stage { Cup, Player }
 type FairCup { rng: random.Rng }
 
 FairCup is Cup {
-  fn throw(edit self, count: DiceCount) -> List<Face> {
-    List.filled_by(count, _ => @rng.between(1, 6))
-  }
+  fn throw(edit self, count: DiceCount) -> List<Face> { draw_dice(edit @rng, count) }
 }
 
 // Gives its dice random jobs until a move is accepted, and usually rolls again.

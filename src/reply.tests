@@ -1,10 +1,11 @@
 import random
 import ./dice { Face }
 import ./model
+import ./positions/drawn { draw_dice }
 
 test "the rival's points are the model's, whatever was asked before" (seed: Int) {
   var rng = random.new(seed), reply = Reply()
-  var passed: List<Face> = List.filled_by(rng.below(10), _ => rng.between(1, 6))
+  var passed = draw_dice(edit rng, rng.below(10))
   for farthest in [30, 200, 500] {
     lead = rng.between(1, farthest)
     expect reply.points(Pile.of(passed), lead) == model.last_turn_points(passed, lead)

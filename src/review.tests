@@ -1,5 +1,5 @@
-import ./balance { Move }
 import ./dice { Face }
+import ./positions/staged { first_turn, perform, quick_turn, stroll }
 
 const even_bet = Gamble {
   round: 1,
@@ -12,23 +12,13 @@ const even_bet = Gamble {
   landing: :held,
 }
 
-fn Game.perform(edit self, step: Face, lean: List<Face>) {
-  _ = @roll(List.filled(@turn.dice_left - lean.size - 1, 6) + [step] + lean)
-  _ = @play(Move { step, lean, flail: List.filled(@turn.dice_left - lean.size - 1, 6) })
-}
-
 // Returns your last turn, after some rolls that earned 6 each. Bobo leads by 6 for each `sixes`.
 fn last_turn(sixes: Face, rolls: Int) -> Game {
   var show = Game.new(:bobo)
-  for _ in 0..24 {
-    show.perform(6, [])
-    show.bank()
-  }
-
-  show.perform(6, [sixes])
-  show.bank()
+  stroll(edit show, 24)
+  quick_turn(edit show, 6, [sixes])
   for roll in 0..rolls {
-    show.perform(1, if roll == 0 { [6] } else { [] })
+    perform(edit show, 1, if roll == 0 { [6] } else { [] })
   }
 
   show
@@ -37,14 +27,12 @@ fn last_turn(sixes: Face, rolls: Int) -> Game {
 test "a roll that risks nothing isn't a gamble" {
   lean: List<Face> = each([], [4])
   var show = Game.new(:you)
-  show.perform(6, lean)
+  perform(edit show, 6, lean)
   expect gamble(show, :held) is none
 }
 
 test "a gamble is judged by what was known before the roll" {
-  var show = Game.new(:you)
-  show.perform(1, [4])
-  for _ in 0..3 { show.perform(1, []) }
+  show = first_turn(4, [1, 1, 1, 1])
 
   // A 4, 5 or 6 earns 32, 20 or 24, and the rest lose 16. That's 28 in 6 rolls.
   landing = each(Landing.all)
@@ -72,8 +60,8 @@ test "the verdict says what banking would have done" {
 
 test "a roll that's as likely to lose a tie as to win is judged by its applause" {
   var show = last_turn(4, rolls: 0)
-  show.perform(3, [4])
-  for _ in 0..3 { show.perform(1, []) }
+  perform(edit show, 3, [4])
+  for _ in 0..3 { perform(edit show, 1) }
   expect show.turn.unbanked == show.deficit()
   expect judge(show).0 == :applause
 }
@@ -102,10 +90,7 @@ test "the boldest is the likeliest fall, and the worst is the worst choice" {
 }
 
 fn gamble_after(lean: Face, steps: [Face]) -> Gamble {
-  var show = Game.new(:you)
-  show.perform(steps[0], [lean])
-  for step in steps[1..] { show.perform(step, []) }
-  gamble(show, :held) else panic("the roll risks nothing")
+  gamble(first_turn(lean, steps), :held) else panic("the roll risks nothing")
 }
 
 test "of two gambles whose gains print alike, the worse is the worst" {

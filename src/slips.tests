@@ -1,4 +1,4 @@
-import ./dice { Face }
+import ./positions/staged { first_turn }
 
 test "a cost is rounded to a tenth, and is a slip from 1.0" {
   expect cost(0.0) is none and cost(-33.0) is none
@@ -10,34 +10,21 @@ test "an exact half rounds up, whichever way the float's error lies" {
   expect cost(1.25 + each(-1e-12, 0.0, 1e-12)) == :applause(13)
 }
 
-// Returns your first turn, after a move for each step. The first leans a 4, and none passes a die.
-fn leaning_four(steps: [Face]) -> Game {
-  var show = Game.new(:you)
-  for at, step in steps {
-    lean: List<Face> = if at == 0 { [4] } else { [] }
-    flail: List<Face> = List.filled(show.turn.dice_left - 1 - lean.size, 6)
-    _ = show.roll([step] + lean + flail)
-    _ = show.play(Move { step, lean, flail })
-  }
-
-  show
-}
-
 test "the last die's cost, by hand" {
   // A 4, 5 or 6 earns 32, 20 or 24, and the rest lose what's unbanked.
-  timid = leaning_four([1, 1, 1, 1])  // (76 - 3 x 16) / 6
+  timid = first_turn(4, [1, 1, 1, 1])  // (76 - 3 x 16) / 6
   expect judge(timid, :roll) is none
   expect judge(timid, :bank)
     == Slip { round: 1, turn: timid.turn, chosen: :bank, better: :roll, harm: :applause(47) }
 
-  rash = leaning_four([6, 6, 6, 6])  // (3 x 96 - 76) / 6
+  rash = first_turn(4, [6, 6, 6, 6])  // (3 x 96 - 76) / 6
   expect judge(rash, :bank) is none
   expect judge(rash, :roll)
     == Slip { round: 1, turn: rash.turn, chosen: :roll, better: :bank, harm: :applause(353) }
 }
 
 test "a move costs 4 for each pip that it could have passed" {
-  var show = leaning_four([6, 6, 6])
+  var show = first_turn(4, [6, 6, 6])
   _ = show.roll([6, 3])
   expect judge(show, :assign(Move { step: 6, flail: [3] }))?.harm == :applause(120)
 }
