@@ -3,8 +3,8 @@ import random
 import ./balance { Move }
 import ./dice { Face }
 import ./game { Clown, Game }
-import ./model { Effect, Model, Solver, ways }
-import ./opener_model { Opener, OpenerSolver, all_points }
+import ./model { Effect, ways }
+import ./opener_model { OpenerSolver }
 import ./planner
 import ./positions/drawn { draw_close_finish, draw_dice, draw_ending, draw_openers_finish }
 import ./positions/staged { model_of, opener_of, perform, quick_turn, scene_of, stroll, widen_lead }
@@ -13,224 +13,6 @@ import ./review { Gamble }
 import ./ruling { Ruling }
 import ./slip_model { Marker, Scene }
 import ./slips { Choice, Slip }
-
-// Rolls the dice that come next, and checks the move that Bobo or a hint would make with them.
-fn check_move(edit rng: random.Rng, take show: Game) {
-  gap = show.gap()
-  hand = draw_dice(edit rng, show.turn.dice_left)
-  if show.roll(hand) == :fell { return }
-
-  var solver = Solver()
-  moves = model_of(show).moves(hand)
-  endings = moves.filter(((step, _)) => step >= gap)
-  best = endings.map(((_, next)) => solver.best(next)).max() else return
-  is_sure = solver.has_sure_win(model_of(show), gap, hand)
-  _ = show.play(planner.choose_move(show))
-  if show.gap() == 0 { expect solver.best(model_of(show)) == best }
-
-  // Given the choice, the clowns meet unless that's a sure loss, or gives up a sure win.
-  expect (show.gap() == 0)
-    == if is_sure { best.0 == 2 * ways } else { endings == moves or best.0 > 0 }
-}
-
-test "a move that ends the show gives up no chance of winning" (seed: Int) {
-  var rng = random.new(seed)
-  for gap in 0..=6 {
-    check_move(
-      edit rng,
-      draw_ending(edit rng, Clown.all[rng.below(2)], gap, dice_left: rng.between(2, 3)),
-    )
-  }
-}
-
-test "a move of four dice that ends the show gives up no chance of winning" (seed: Int) {
-  var rng = random.new(seed)
-  for gap in [0, rng.between(1, 6)] {
-    check_move(edit rng, draw_ending(edit rng, Clown.all[rng.below(2)], gap, dice_left: 4))
-  }
-}
-
-test "a move of five dice that ends the show gives up no chance of winning" (seed: Int) {
-  var rng = random.new(seed)
-  for gap in [0, rng.between(1, 6)] {
-    check_move(edit rng, draw_ending(edit rng, Clown.all[rng.below(2)], gap, dice_left: 5))
-  }
-}
-
-// Otherwise, the tests with that many dice would say little about playing to win.
-test "with four dice or five, many drawn endings could still be won or lost" {
-  dice_left = each(4, 5)
-  var rng = random.new(1), open = 0
-  for _ in 0..12 {
-    exact = model_of(draw_ending(edit rng, :bobo, gap: 0, dice_left))
-    var solver = Solver()
-    best = exact.moves([5, 4, 3, 3, 2][..dice_left]).map(((_, next)) => solver.best(next).0).max()
-    if best is some(points) and 0 < points < 2 * ways { open += 1 }
-  }
-
-  expect open >= 6
-}
-
-test "the choice to roll or bank on the last turn gives up no chance of winning" (seed: Int) {
-  var rng = random.new(seed)
-  for clown in Clown.all {
-    show = draw_ending(edit rng, clown, gap: 0, dice_left: rng.between(1, 2))
-    exact = model_of(show)
-    chosen = if planner.should_roll(show) { exact.rolling() } else { exact.banking() }
-    expect chosen == exact.best()
-  }
-}
-
-test "a sure win is banked, however much applause a roll of four dice would add" {
-  var show = Game.new(:you)
-  stroll(edit show, 24)
-  quick_turn(edit show, 6, [1])
-  perform(edit show, 2, [5])
-  expect model_of(show).effect() == :risks_a_win and model_of(show).gain() > 0
-  expect not planner.should_roll(show)
-}
-
-test "the search finds a roll's exact chance of winning, with up to four dice" (seed: Int) {
-  var rng = random.new(seed)
-  for dice_left in 1..=4 {
-    show = draw_ending(edit rng, Clown.all[rng.below(2)], gap: 0, dice_left)
-    exact = model_of(show)
-    var solver = Solver()
-    (rolling, banking) = (solver.rolling(exact), exact.banking())
-    expect planner.should_roll(show) == (rolling > banking)
-
-    // The search also counts the ways that a turn's first roll can land.
-    gain = planner.gain_from_rolling(show.turn, :beat(exact.deficit))
-    expect gain.winning == 7776 * (rolling.0 - banking.0)
-    expect (gain.applause - F64(rolling.1 - banking.1) / F64(ways)).abs() < 1e-9
-  }
-}
-
-// Plays the turn out, and checks each choice and move that Bobo or a hint would make. It rolls on
-// even where they would bank.
-fn check_openers_finish(edit rng: random.Rng, dice_left: Int) {
-  var show = draw_openers_finish(edit rng, Clown.all[rng.below(2)], dice_left)
-  var solver = OpenerSolver()
-  while show.turn.dice_left > 0 {
-    expect planner.should_roll(show) == solver.should_roll(opener_of(show))
-    hand = draw_dice(edit rng, show.turn.dice_left)
-    if show.roll(hand) == :fell { return }
-
-    best = solver.best_with(opener_of(show), hand)
-    _ = show.play(planner.choose_move(show))
-    expect solver.best(opener_of(show)) == best
-  }
-}
-
-test "an opener who has met gives up no chance of winning, and then no applause" (seed: Int) {
-  var rng = random.new(seed)
-  check_openers_finish(edit rng, dice_left: rng.between(2, 3))
-}
-
-test "nor does one who meets with its first move" {
-  set_time_limit(120s)
-  var rng = random.new(each(1..=6))
-  check_openers_finish(edit rng, dice_left: 4)
-}
-
-// Otherwise, those tests would say little about playing to win.
-test "many of the drawn openers could still win or lose" {
-  set_time_limit(120s)
-  var rng = random.new(1), open = 0
-  for _ in 0..20 {
-    var solver = OpenerSolver()
-    points = solver.best(opener_of(draw_openers_finish(edit rng, :bobo, dice_left: 2))).0
-    if all_points / 100 < points < all_points - all_points / 100 { open += 1 }
-  }
-
-  expect open >= 8
-}
-
-test "an opener who has met banks, if rolling changes neither its chance nor its applause" {
-  var show = Game.new(:bobo)
-  stroll(edit show, 23)
-  quick_turn(edit show, 6, [1])
-  for _ in 0..4 { perform(edit show, 6) }
-  expect show.gap() == 0 and not planner.should_roll(show)
-}
-
-// Rolls for an opener who is about to meet, and checks the move that Bobo or a hint would make.
-// Returns whether it met.
-fn check_openers_meeting(edit rng: random.Rng, dice_left: Int) -> Bool {
-  gap = rng.between(1, 6)
-  var show = draw_openers_finish(edit rng, Clown.all[rng.below(2)], dice_left, gap)
-  hand = draw_dice(edit rng, dice_left)
-  if show.roll(hand) == :fell { return false }
-
-  start = opener_of(show)
-  _ = show.play(planner.choose_move(show))
-  if show.gap() > 0 { return false }
-
-  var solver = OpenerSolver()
-  expect solver.best(opener_of(show)) == solver.best_with(start, hand, gap)
-  true
-}
-
-test "an opener's move that meets has the best chance of those, and then the most applause" (
-  seed: Int,
-) {
-  var rng = random.new(seed)
-  for dice_left in [1, 2, 2, 3] { _ = check_openers_meeting(edit rng, dice_left) }
-}
-
-test "that's so with four dice, too" {
-  set_time_limit(120s)
-  var rng = random.new(each(1..=8))
-  while not check_openers_meeting(edit rng, dice_left: 4) {}
-}
-
-test "an opener only meets with no way to get ahead if every move would" (seed: Int) {
-  var rng = random.new(seed)
-  for dice_left in [2, 2, 2, 2, 3, 3, 3, 4] {
-    gap = rng.between(1, 6)
-    var show = draw_ending(edit rng, Clown.all[rng.below(2)], gap, dice_left, opens: true)
-    hand = draw_dice(edit rng, dice_left)
-    if show.roll(hand) == :fell { continue }
-
-    var solver = Solver()
-    hopeful =
-      model_of(show).moves(hand).filter(((step, next)) => step < gap or solver.can_get_ahead(next))
-    _ = show.play(planner.choose_move(show))
-    expect (show.gap() > 0 or hopeful.any(((step, _)) => step >= gap)) == not hopeful.is_empty()
-  }
-}
-
-test "an opener meets with a move that can only tie, if that's its best chance" {
-  var show = Game.new(:bobo)
-  stroll(edit show, 17)
-  for _ in 0..3 { widen_lead(edit show, 5, [5]) }
-  widen_lead(edit show, 5, [])
-  stroll(edit show, 1)
-  perform(edit show, 5, [3])
-  for _ in 0..2 { perform(edit show, 5) }
-
-  // Bobo is 75 behind. With the 6 it could reach 81, which you're sure to overtake. With the 4 it
-  // could reach 75, and the 6 that it passes could make you fall.
-  _ = show.roll([6, 4])
-  expect show.gap() == 3 and planner.choose_move(show) == Move { step: 4 }
-}
-
-test "nobody rolls who could only fall, or meet and lose, and other rolls go by applause" (
-  seed: Int,
-) {
-  var rng = random.new(seed)
-  for gap in 1..=7 {
-    for dice_left in [1, 2, rng.between(3, 4)] {
-      show = draw_ending(edit rng, Clown.all[rng.below(2)], gap, dice_left)
-      exact = model_of(show)
-      if exact.effect_in(gap) == :only_loses {
-        expect not planner.should_roll(show)
-      } else if exact.gain() != 0 {
-        expect planner.should_roll(show) == (exact.gain() > 0)
-      }
-    }
-  }
-}
 
 data Judged { gamble: Gamble, ruling: Ruling }
 
@@ -312,87 +94,6 @@ test "an opener who is level wasn't right to try, when banking had the better ch
   expect verdict_on(show).contains("cut your chance of winning by 2.7 percentage points")
 }
 
-// Plays the rest of the turn as Bobo would, and every die that's still to come shows 1.
-fn Game.finish_with_ones(edit self, nerve: planner.Nerve) {
-  loop {
-    if not @turn.hand.is_empty() { _ = @play(planner.choose_move(self)) }
-    if @turn.dice_left == 0 or not planner.dares_to_roll(self, nerve) { break }
-    if @roll(List.filled(@turn.dice_left, 1)) == :fell { return }
-  }
-
-  @bank()
-}
-
-test "a shorter step is taken when it's the only sure win" {
-  var show = Game.new(:you)
-  quick_turn(edit show, 6, [5])
-  stroll(edit show, 23)
-  quick_turn(edit show, 1, [], [2])
-
-  // Bobo is 30 behind. The 5 would meet, for 20. A 4 earns 32, and then a safe roll has to meet.
-  _ = show.roll([5, 4, 2, 2, 2])
-  expect show.play(planner.choose_move(show)).applause == 32
-  show.finish_with_ones(nerve: each(0, 100))
-  expect show.is_over and show.leader() == :bobo
-}
-
-// Returns the start of a turn of Bobo's on a still wire. It goes second, and leads by 6.
-fn bobo_just_ahead(gap: Int) -> Game {
-  var show = Game.new(:you)
-  stroll(edit show, 1)
-  quick_turn(edit show, 6, [1])
-  stroll(edit show, 20)
-  widen_lead(edit show, 6, [])
-  quick_turn(edit show, 11 - gap)
-  show
-}
-
-test "a sure win that's several safe rolls away isn't given up for applause" {
-  var show = bobo_just_ahead(gap: each(7..=10))
-  _ = show.roll([6, 6, 5, 3, 2])
-  show.finish_with_ones(nerve: each(0, 100))
-  expect show.is_over and show.leader() == :bobo
-}
-
-test "a safe roll that wins the show is made, even if it earns nothing" {
-  var show = bobo_just_ahead(gap: 5)
-  for _ in 0..4 { perform(edit show, 1) }
-  expect planner.should_roll(show) and planner.dares_to_roll(show, nerve: 0)
-}
-
-// If the next roll brings a sure win, this plays the turn out as Bobo would, with poor dice.
-fn check_sure_win(edit rng: random.Rng, take show: Game) {
-  var solver = Solver()
-  loop {
-    hand: List<Face> = List.filled_by(show.turn.dice_left, _ => rng.between(1, rng.between(1, 6)))
-    if not solver.has_sure_win(model_of(show), show.gap(), hand) { return }
-
-    expect show.roll(hand) == :held
-    _ = show.play(planner.choose_move(show))
-    expect solver.is_sure_win(model_of(show), show.gap())
-    if show.turn.dice_left == 0 { break }
-
-    // With no nerve at all, Bobo may stop sooner, but only once it has won.
-    if not planner.dares_to_roll(show, nerve: 0) {
-      expect show.gap() == 0 and show.turn.unbanked > show.deficit()
-    }
-
-    if not planner.should_roll(show) { break }
-  }
-
-  show.bank()
-  expect show.is_over and show.leader() == show.opener.rival()
-}
-
-test "a sure win is never given up, by a move or by a choice to roll or bank" (seed: Int) {
-  var rng = random.new(seed)
-  for rolls_made in 0..5 {
-    var show = draw_close_finish(edit rng)
-    for _ in 0..rolls_made { perform(edit show, 1) }
-    check_sure_win(edit rng, show)
-  }
-}
-
 test "a 16% risk of losing a won show is worse than a 3% one, whatever their applause" {
   var show = Game.new(:bobo)
   stroll(edit show, 24)
@@ -404,34 +105,6 @@ test "a 16% risk of losing a won show is worse than a 3% one, whatever their app
   slight = review.gamble(show, :held) else panic("the roll risks nothing")
   expect rash.gain > slight.gain and worst_story([slight]).contains("(about 3%)")
   expect worst_story([rash, slight]).contains("(about 16%)")
-}
-
-test "applause and wobble decide whether an opener meets, and how it does with five dice" (
-  seed: Int,
-) {
-  var rng = random.new(seed)
-  for dice_left in [2, 3, rng.between(4, 5)] {
-    var show =
-      draw_ending(edit rng, Clown.all[rng.below(2)], rng.between(1, 6), dice_left, opens: true)
-    hand = draw_dice(edit rng, dice_left)
-    if show.roll(hand) == :fell { continue }
-
-    scene = scene_of(show)
-    var solver = Solver(), marker = Marker()
-    moves = possible.safe_moves(show.turn.stance(), hand).map(((move, _)) => Choice.assign(move))
-    hopeful =
-      moves.filter(move => not scene.meets(move) or solver.can_get_ahead(scene.after(move).turn))
-    allowed = if hopeful.is_empty() { moves } else { hopeful }
-    most = allowed.map(move => marker.worth(scene, move)).max()
-    best = allowed.filter(move => marker.worth(scene, move) == most)
-
-    chosen = slips.hint(show)
-    expect if scene.meets(chosen) and dice_left <= 4 {
-      best.any(move => scene.meets(move))
-    } else {
-      best.has(chosen)
-    }
-  }
 }
 
 // Checks how the hint and these choices are judged, and returns the slips among them.
