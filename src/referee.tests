@@ -1,89 +1,18 @@
-// Plays whole shows, and has a referee check what was printed. The referee knows only the printed
-// rules, and calls none of the game's code.
-import random
+// Has a referee check what was printed in whole shows. The referee knows only the printed rules,
+// and takes its numbers from the models. The one search of the game's that it relies on is the
+// rival's reply, by way of the opener's model. reply.tests checks that against the last turn's
+// model.
 import ./balance { Move }
 import ./dice { Face }
 import ./game { Clown }
 import ./model { Model, Solver, ways }
-import ./odds { DiceCount }
 import ./opener { certain }
 import ./opener_model { Opener, OpenerSolver }
-import ./positions/drawn { draw_dice }
-import ./ruling { Ruling, numbers }
+import ./players { play_show }
+import ./printout { bracketed, notes_heading, numbers, story, whisper }
+import ./ruling { Ruling }
 import ./slip_model { Marker, Scene }
 import ./slips { Choice, Harm }
-import ./stage { Cup, Player }
-
-type FairCup { rng: random.Rng }
-
-FairCup is Cup {
-  fn throw(edit self, count: DiceCount) -> List<Face> { draw_dice(edit @rng, count) }
-}
-
-// Gives its dice random jobs until a move is accepted, and usually rolls again.
-type Daredevil { rng: random.Rng, heard: List<Text> = [], hand: List<Int> = [] }
-
-Daredevil is Player {
-  fn tell(edit self, text: Str) {
-    if text.starts_with("You roll") { @hand = bracketed(text) }
-    for line in text.lines() { @heard.push(line) }
-  }
-
-  fn listen(edit self) -> Player.listen {
-    if @heard[@heard.size - 1].ends_with("Roll or bank?") {
-      return :line(if @rng.below(4) == 0 { "bank" } else { "roll" })
-    }
-
-    :line(random_move(edit @rng, edit @hand))
-  }
-}
-
-fn random_move(edit rng: random.Rng, edit hand: List<Int>) -> Text {
-  rng.shuffle(edit hand)
-  var line = "s{hand[0]}"
-  for die in hand[1..] { line.add(["l{die}", "f{die}", ""][rng.below(3)]) }
-  line
-}
-
-// Asks for a hint at every question. It makes each move that it's told to, and so keeps the show
-// close, but it often rolls when it's told to bank.
-type Pupil { rng: random.Rng, heard: List<Text> = [] }
-
-Pupil is Player {
-  fn tell(edit self, text: Str) {
-    for line in text.lines() { @heard.push(line) }
-  }
-
-  fn listen(edit self) -> Player.listen {
-    hint = @heard[@heard.size - 1].strip_prefix(whisper) else return :line("hint")
-    :line(if hint == "bank" and @rng.below(4) == 0 { "roll" } else { hint })
-  }
-}
-
-// Asks for a hint at every question, and takes two in three. Otherwise it types something at
-// random, which may be refused.
-type Understudy { rng: random.Rng, heard: List<Text> = [], hand: List<Int> = [] }
-
-Understudy is Player {
-  fn tell(edit self, text: Str) {
-    if text.starts_with("You roll") { @hand = bracketed(text) }
-    for line in text.lines() { @heard.push(line) }
-  }
-
-  fn listen(edit self) -> Player.listen {
-    hint = @heard[@heard.size - 1].strip_prefix(whisper) else return :line("hint")
-    if @rng.below(3) > 0 { return :line(hint) }
-    :line(match @rng.below(4) {
-      0 => "roll"
-      1 => "bank"
-      else => random_move(edit @rng, edit @hand)
-    })
-  }
-}
-
-const whisper = "The ringmaster whispers: "
-
-fn bracketed(line: Str) -> List<Int> { numbers((line.cut('[').1 else "").cut(']').0) }
 
 // The dice that follow a word such as "lean", in a move.
 fn job(line: Str, word: Str) -> List<Int> {
@@ -107,11 +36,11 @@ data Bet {
 }
 
 // Whether the review's three lines on a gamble are true of this one.
-fn Bet.is_told_by(self, story: [Str]) -> Bool {
-  numbers(story[0]) == [@round, @unbanked, @dice, @pull]
-    and stated_risk(story[1]) == @risk
-    and story[1].ends_with(if @fell { "You fell." } else { "You held on!" })
-    and @ruling.deserves(story[2])
+fn Bet.is_told_by(self, told: [Text]) -> Bool {
+  numbers(told[0]) == [@round, @unbanked, @dice, @pull]
+    and stated_risk(told[1]) == @risk
+    and told[1].ends_with(if @fell { "You fell." } else { "You held on!" })
+    and @ruling.deserves(told[2])
 }
 
 type Referee {
@@ -356,29 +285,20 @@ fn Referee.see(edit self, line: Str) {
   }
 }
 
-// Returns the three lines under the review's heading for its "boldest" or "worst" gamble.
-fn story(heard: [Text], title: Str) -> List<Str>? {
-  heading = try heard.find_where(line => line.starts_with("Your ") and line.contains(title))
-  [heard[heading + 1], heard[heading + 2], heard[heading + 3]]
-}
-
 fn Referee.check_review(self, heard: [Text]) {
-  (boldest, worst) = (story(heard, "boldest"), story(heard, "worst"))
+  printed = heard.join("\n")
   if @gambles.is_empty() {
-    expect boldest is none and worst is none
+    expect not printed.contains("boldest") and not printed.contains("worst")
     return
   }
 
+  (boldest, worst) = (story(printed, "boldest"), story(printed, "worst"))
   most = @gambles.map(bet => (bet.risk, bet.unbanked)).max()
-  expect boldest is some(told)
-    and @gambles.any(bet => (bet.risk, bet.unbanked) == most and bet.is_told_by(told))
+  expect @gambles.any(bet => (bet.risk, bet.unbanked) == most and bet.is_told_by(boldest))
 
   least = @gambles.map(bet => bet.ruling.rank()).min()
-  expect worst is some(told)
-    and @gambles.any(bet => bet.ruling.rank() == least and bet.is_told_by(told))
+  expect @gambles.any(bet => bet.ruling.rank() == least and bet.is_told_by(worst))
 }
-
-const notes_heading = "The ringmaster's notes: "
 
 // Checks all that was printed in a show.
 fn check_show(heard: [Text], nerve: Int = 100) {
@@ -398,43 +318,6 @@ fn check_show(heard: [Text], nerve: Int = 100) {
   choices = heard.count(line => line.starts_with("  You: ") or line.ends_with("Roll or bank?"))
   expect heard.any(line => line.starts_with(notes_heading) and numbers(line)[1] == choices)
   expect heard.all(line => line.size <= 80)
-}
-
-test "a whole show follows the printed rules" {
-  set_time_limit(120s)
-  seed = each(1..=12)
-  var cup = FairCup { rng: random.stream(seed, 0) }
-  var player = Daredevil { rng: random.stream(seed, 1) }
-  opener = each(Clown.all)
-  with Cup = edit cup, Player = edit player { stage.perform(opener) }
-  check_show(player.heard)
-}
-
-fn pupils_show(seed: Int, opener: Clown) -> List<Text> {
-  var cup = FairCup { rng: random.stream(seed, 0) }, player = Pupil { rng: random.stream(seed, 1) }
-  with Cup = edit cup, Player = edit player { stage.perform(opener) }
-  player.heard
-}
-
-test "so does a close show, in which Bobo and the hints choose as the exact model does" {
-  set_time_limit(120s)
-  check_show(pupils_show(each(1..=12), each(Clown.all)))
-}
-
-test "the referee also sees the rarer endings" {
-  set_time_limit(120s)
-  (seed, words) = each((2, "right to try"), (20, "would have won"), (786, "It's a tie!"))
-  heard = pupils_show(seed, :bobo)
-  expect heard.any(line => line.contains(words))
-  check_show(heard)
-}
-
-test "and shows whose review says what an opener's roll did to its chance" {
-  set_time_limit(120s)
-  (seed, words) = each((31, "cut your chance"), (66, "raised your chance"))
-  heard = pupils_show(seed, :you)
-  expect heard.any(line => line.contains(words))
-  check_show(heard)
 }
 
 // The choice of yours that this line shows to have been made, as it's spelled.
@@ -549,22 +432,38 @@ fn check_notes(heard: [Text], nerve: Int = 100) -> List<Note> {
   notes
 }
 
-fn understudys_show(seed: Int, opener: Clown, nerve: Int = 100) -> List<Text> {
-  var cup = FairCup { rng: random.stream(seed, 0) }
-  var player = Understudy { rng: random.stream(seed, 1) }
-  with Cup = edit cup, Player = edit player {
-    stage.perform(opener, is_coaching: true, nerve: nerve)
-  }
+test "a whole show follows the printed rules" {
+  set_time_limit(120s)
+  check_show(play_show(:daredevil, each(1..=12), each(Clown.all)))
+}
 
-  player.heard
+test "a close show follows the rules, and Bobo and the hints choose as the exact model does" {
+  set_time_limit(120s)
+  check_show(play_show(:pupil, each(1..=12), each(Clown.all)))
+}
+
+test "a show with one of the rarer endings follows the rules" {
+  set_time_limit(120s)
+  (seed, words) = each((2, "right to try"), (20, "would have won"), (786, "It's a tie!"))
+  heard = play_show(:pupil, seed, :bobo)
+  expect heard.any(line => line.contains(words))
+  check_show(heard)
+}
+
+test "a show whose review says what an opener's roll did to its chance follows the rules" {
+  set_time_limit(120s)
+  (seed, words) = each((31, "cut your chance"), (66, "raised your chance"))
+  heard = play_show(:pupil, seed, :you)
+  expect heard.any(line => line.contains(words))
+  check_show(heard)
 }
 
 test "the coach and the notes tell just the slips that the model finds" {
   set_time_limit(120s)
-  expect not check_notes(understudys_show(each(1..=3), each(Clown.all))).is_empty()
+  expect not check_notes(play_show(:understudy, each(1..=3), each(Clown.all))).is_empty()
 }
 
-test "so they do in shows with a slip that's about winning" {
+test "the coach and the notes agree with the model on slips that are about winning" {
   set_time_limit(120s)
   (seed, opener, words) = each(
     (26, Clown.you, "cut your chance"),
@@ -572,14 +471,15 @@ test "so they do in shows with a slip that's about winning" {
     (38, Clown.bobo, "a sure win"),
     (74, Clown.bobo, "a sure loss"),
   )
-  expect check_notes(understudys_show(seed, opener)).any(note => note.lines[2].contains(words))
+  expect check_notes(play_show(:understudy, seed, opener))
+    .any(note => note.lines[2].contains(words))
 }
 
 // The referee only uses the nerve to check Bobo's choices to roll or bank.
 test "nerve changes no move of Bobo's, and no hint, verdict or slip" {
   set_time_limit(120s)
   (seed, nerve) = each((1, 0), (2, 5), (3, 20))
-  heard = understudys_show(seed, each(Clown.all), nerve)
+  heard = play_show(:understudy, seed, each(Clown.all), nerve)
   check_show(heard, nerve)
   expect not check_notes(heard, nerve).is_empty()
 }

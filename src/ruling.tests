@@ -1,6 +1,7 @@
 // What the models make of a gamble, and the verdict that it deserves.
 import ./model { Effect, ways }
 import ./opener_model { Opener, OpenerSolver, all_points }
+import ./printout { numbers }
 
 pub data Ruling {
   effect: Effect,
@@ -50,15 +51,6 @@ pub fn Ruling.deserves(self, verdict: Str) -> Bool {
     :nothing =>
       stated_tenths(verdict) is some(tenths) and 2 * (tenths * ways - 10 * @gain).abs() <= ways
   }
-}
-
-pub fn numbers(text: Str) -> List<Int> {
-  var digits = ""
-  for c in text.bytes {
-    digits.push(if c.is_digit() { c } else { ' ' })
-  }
-
-  digits.words().filter_map(word => word.to_int())
 }
 
 // The gain that a verdict states, in tenths of applause.

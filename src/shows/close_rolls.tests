@@ -1,7 +1,8 @@
 // Shows in which the next roll could force a meeting, so that the hint's applause can't be counted
 // on.
 import server/scenarios
-import ./transcripts { costs_in, hints, notes_in, transcript, with_tool }
+import ../printout { costs_in, hints, notes_in }
+import ./transcripts { transcript, with_tool }
 
 test "banking is no slip when the next roll could force a meeting" with scenarios {
   typed = "s5 l24 f4, r, s6 f2, r, s6 f3, b, s5 l31 f5, r, s4 f2, r, s5 f2, b, s6 l24 f21, r,"

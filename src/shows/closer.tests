@@ -1,6 +1,7 @@
 // Shows in which Bobo or a hint plays the last round for the clown who goes second.
 import server/scenarios
-import ./transcripts { bobos_banks, bobos_words, hints, transcript, with_tool }
+import ../printout { bobos_banks, bobos_words, hints }
+import ./transcripts { transcript, with_tool }
 
 test "the hint plays to win when any step makes the clowns meet" with scenarios {
   typed = "s6 l32 f22, r, s6 f22, r, s6 f1, b, s4 l1 f1, r, s6 l3 f1, r, s6 l3 f31, r, s5 l1 f4, r,"

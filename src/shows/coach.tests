@@ -1,6 +1,7 @@
 // Shows with --coach.
 import server/scenarios
-import ./transcripts { costs_in, notes_in, transcript, with_tool }
+import ../printout { costs_in, notes_in }
+import ./transcripts { transcript, with_tool }
 
 test "the coach tells each slip before anything else, and changes nothing" with scenarios {
   of_move = "  You chose step 6 lean 6 flail 4 3. Better was step 6 lean 4 flail 3 2.\n"

@@ -1,6 +1,7 @@
 // Shows with the rarer things that are said: certain falls, laps of honor and mistakes in typing.
 import server/scenarios { run_command }
-import ./transcripts { notes_in, story, transcript, with_tool }
+import ../printout { notes_in, story }
+import ./transcripts { transcript, with_tool }
 
 test "a certain fall is announced, and costs all the unbanked applause" with scenarios {
   typed = "s6 l321, r, s5 l2 f3, r, s5 f21, r, s6 f2, r, q"

@@ -1,6 +1,7 @@
 // Shows with --nerve.
 import server/scenarios
-import ./transcripts { bobos_banks, bobos_words, hints, notes_in, transcript, with_tool }
+import ../printout { bobos_banks, bobos_words, hints, notes_in }
+import ./transcripts { transcript, with_tool }
 
 test "a nervous Bobo plays as ever, until a chance is above its nerve" with scenarios {
   with_tool(() => {

@@ -1,6 +1,7 @@
 // Shows that end with the ringmaster's notes, for each kind of slip.
 import server/scenarios
-import ./transcripts { costs_in, notes_in, transcript, with_tool }
+import ../printout { costs_in, notes_in }
+import ./transcripts { transcript, with_tool }
 
 test "the notes tell of a greedy move and a timid bank, though you took no gambles" with scenarios {
   with_tool(() => {

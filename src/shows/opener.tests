@@ -1,6 +1,7 @@
 // Shows in which the opener meets: its moves, its rolls, and the review's verdicts on those.
 import server/scenarios
-import ./transcripts { hints, notes_in, story, transcript, with_tool }
+import ../printout { hints, notes_in, story }
+import ./transcripts { transcript, with_tool }
 
 // In each of these four shows you open, meet, ask for a hint and then roll.
 

@@ -1,7 +1,8 @@
 // Shows in which you go second, and the review judges your gambles. The verdicts
 // on an opener's are in opener.tests.
 import server/scenarios
-import ./transcripts { notes_in, transcript, with_tool }
+import ../printout { notes_in }
+import ./transcripts { transcript, with_tool }
 
 test "a last roll that had no hope is worded by its applause" with scenarios {
   typed = "s5 l5 f41, r, s6 f31, r, s6 l5 f5, r, s6 f5, b, s6 l33 f11, r, s6 l2 f3, r, s5 f4, b,"
