@@ -1,6 +1,6 @@
 import ./game { Turn }
-import ./opener { certain }
 import ./slips { Harm }
+import ./win_chance { certain }
 
 fn timid_bank(round: Size, harm: Harm) -> Slip {
   turn = Turn { clown: :you, shaken_by: [6, 5, 4, 3, 2], dice_left: 1, lean: 3, unbanked: 16 }

@@ -50,6 +50,16 @@ pub table roll_count(count: DiceCount) -> Size {
   5 => 7776
 }
 
+// The ways that a roll of `count` dice, and all the turn's later rolls, can land.
+pub table ways(count: DiceCount) -> Size {
+  0 => 1
+  1 => 6
+  2 => 6 * 36
+  3 => 6 * 36 * 216
+  4 => 6 * 36 * 216 * 1296
+  5 => 6 * 36 * 216 * 1296 * 7776
+}
+
 fn count_falls(pull: Int, so_far: Int, count: DiceCount) -> Size {
   claim result == falling_rolls(pull, so_far, count)
   claim result <= roll_count(count)

@@ -3,9 +3,10 @@
 import ./balance { Feat, Move, Stance }
 import ./dice { Face, Pile }
 import ./game { Game }
-import ./odds { DiceCount, max_dice }
+import ./odds { DiceCount, max_dice, ways }
 import ./possible { distinct_rolls, safe_moves }
-import ./reply { Reply, ways }
+import ./reply { Reply }
+import ./win_chance { Chances, Parts, max_points, certain }
 
 // The opener's share of the last turn's points, and the applause that it banks. Both are added up
 // over all the ways that its own rolls could still land, so they're exact. Only compare two that
@@ -14,6 +15,10 @@ data Score { points: i128, applause: Int }
 
 // Fields are compared in order, so applause only decides between equal chances of winning.
 Score is Ordered
+
+// A score with `count` dice left has yet to be counted for each way that the earlier rolls can
+// land.
+fn Score.chance(self, count: DiceCount) -> Parts { ways(max_dice) / ways(count) * @points }
 
 // The opener's turn, with `count` dice still to roll.
 data Position { count: DiceCount, lean: Size, unbanked: Size, passed: Pile }
@@ -61,7 +66,7 @@ type Search {
 }
 
 fn Search.ending(edit self, now: Position) -> Score {
-  points = 2 * ways(max_dice) - @reply.points(now.passed, now.unbanked - @show.deficit())
+  points = max_points - @reply.points(now.passed, now.unbanked - @show.deficit())
   Score { points: i128(points) * ways(now.count), applause: now.unbanked * ways(now.count) }
 }
 
@@ -92,33 +97,25 @@ fn Search.choosing(edit self, now: Position) -> Score {
   if now.count == 0 { banking } else { max(banking, @rolling(now)) }
 }
 
-// A chance of winning is counted in parts, so that it's exact. There are two for each way that two
-// turns' dice can land, and a tie gets one of them.
-pub const certain = 2 * i128(ways(max_dice)) * ways(max_dice)
-
-// The chance of winning that each choice gives, in parts of `certain`.
-pub data Chances { rolling: i128, banking: i128 }
-
 pub fn chances(show: Game) -> Chances uses nothing {
   require show.is_openers_last_turn()
   claim if result.banking == certain { show.turn.unbanked > show.deficit() }
 
   var search = Search { show }
   now = Position.of(show)
-  earlier_ways = ways(max_dice) / ways(now.count)
   Chances {
-    rolling: earlier_ways * search.rolling(now).points,
-    banking: earlier_ways * search.ending(now).points,
+    rolling: search.rolling(now).chance(now.count),
+    banking: search.ending(now).chance(now.count),
   }
 }
 
-// The chance of winning just after a move, in parts of `certain`.
-pub fn best_chance(show: Game) -> i128 uses nothing {
+// The chance of winning just after a move.
+pub fn best_chance(show: Game) -> Parts uses nothing {
   require show.is_openers_last_turn()
 
   var search = Search { show }
   now = Position.of(show)
-  ways(max_dice) / ways(now.count) * search.choosing(now).points
+  search.choosing(now).chance(now.count)
 }
 
 pub fn should_roll(show: Game) -> Bool uses nothing {

@@ -7,7 +7,7 @@ import ./reply { Reply }
 // The points that the two clowns share in the last turn.
 const last_turn_points = 2 * 7776 * ways
 
-// The points of a sure win.
+// The points of a certain win.
 pub const all_points = i128(last_turn_points) * ways
 
 // Points and applause, each added up over all the ways.

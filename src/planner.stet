@@ -3,18 +3,15 @@
 import ./balance { Feat, Move, Stance }
 import ./game { Game, Turn }
 import ./odds { Chance, DiceCount }
-import ./opener { Chances, certain }
+import ./opener
 import ./possible { Prospect, distinct_rolls, prospects, safe_moves }
+import ./win_chance { Chances, Parts, Points, max_points, certain, in_parts }
 
 // What a passed pip is worth, in applause. In trials between computers, 4 and 5 beat both lower and
 // higher values, and 4 gave the livelier show.
 pub const pip_worth = 4.0
 
-// A chance of winning is counted in parts, so that it's exact. There are two for each way that a
-// turn's fifteen dice can land, and a tie gets one of them.
-const sure_win = 2 * 6.pow(15)
-
-// A chance of winning, with `count` dice still to roll, is a multiple of this: the number of ways
+// The points with `count` dice still to roll are a multiple of this: the number of ways
 // that the turn's earlier rolls can land. So averaging over any of those leaves no remainder.
 spec fn grain(count: Int) -> Int {
   match count {
@@ -28,7 +25,7 @@ spec fn grain(count: Int) -> Int {
 }
 
 // What a choice brings on average, with the best play after it.
-pub data Worth { winning: Int, applause: F64 }
+pub data Worth { points: Points, applause: F64 }
 
 // Fields are compared in order, so applause only decides between equal chances of winning.
 Worth is Ordered
@@ -37,13 +34,13 @@ pub type Goal = most_applause | beat(deficit: Int)
 
 // What it's worth to end the turn with this much new applause.
 fn Goal.worth(self, applause: Size) -> Worth {
-  winning = match self {
-    :beat(deficit) if applause > deficit => sure_win
-    :beat(deficit) if applause == deficit => sure_win / 2
+  points = match self {
+    :beat(deficit) if applause > deficit => max_points
+    :beat(deficit) if applause == deficit => max_points / 2
     :beat(_) | :most_applause => 0
   }
 
-  Worth { winning, applause: F64(applause) }
+  Worth { points, applause: F64(applause) }
 }
 
 fn goal(show: Game) -> Goal {
@@ -57,8 +54,8 @@ type Search {
   prospects: Map<(Int, Int), Frozen<List<Prospect>>> = Map(),
   worths: Map<(Int, Int, Int), Worth> = Map(),
 }
-  claim every key, worth in @worths { worth.winning % grain(key.0) == 0 }
-  claim every _, worth in @worths { 0 <= worth.winning <= sure_win }
+  claim every key, worth in @worths { worth.points % grain(key.0) == 0 }
+  claim every _, worth in @worths { 0 <= worth.points <= max_points }
   claim every key, rolls in @prospects {
     0 <= key.0 <= odds.max_dice and rolls.sum(roll => roll.orders) == odds.roll_count(key.0)
   }
@@ -73,30 +70,30 @@ fn exact_average(total: Int, count: DiceCount) -> Int {
 
 // What it's worth, on average, to roll `count` dice and play on as well as possible.
 fn Search.rolling(edit self, count: DiceCount, lean: Size, unbanked: Size) -> Worth {
-  claim result.winning % grain(count) == 0 and 0 <= result.winning <= sure_win
+  claim result.points % grain(count) == 0 and 0 <= result.points <= max_points
 
   if @worths.get((count, lean, unbanked)) is some(known) { return known }
 
   stance = Stance { lean, wobble: @turn.wobble(count) }
   rolls = copy @prospects.get_or_insert_by((count, lean), () => Frozen.of(prospects(stance, count)))
-  var total = Worth { winning: 0, applause: 0.0 }
+  var total = Worth { points: 0, applause: 0.0 }
   for at, roll in rolls {
-    invariant total.winning % grain(count - 1) == 0
-    invariant 0 <= total.winning <= sure_win * rolls[..at].sum(done => done.orders)
+    invariant total.points % grain(count - 1) == 0
+    invariant 0 <= total.points <= max_points * rolls[..at].sum(done => done.orders)
 
     var best = @goal.worth(0)  // This stands if no move holds.
     for next_lean, applause in roll.applause_by_lean {
-      invariant best.winning % grain(count - 1) == 0 and 0 <= best.winning <= sure_win
+      invariant best.points % grain(count - 1) == 0 and 0 <= best.points <= max_points
 
       best = max(best, @choosing(count - 1, next_lean, unbanked + applause))
     }
 
-    total.winning += roll.orders * best.winning
+    total.points += roll.orders * best.points
     total.applause += F64(roll.orders) * best.applause
   }
 
   worth = Worth {
-    winning: exact_average(total.winning, count),
+    points: exact_average(total.points, count),
     applause: total.applause / F64(odds.roll_count(count)),
   }
 
@@ -106,7 +103,7 @@ fn Search.rolling(edit self, count: DiceCount, lean: Size, unbanked: Size) -> Wo
 
 // What it's worth to have the choice between banking and rolling `count` dice.
 fn Search.choosing(edit self, count: DiceCount, lean: Size, unbanked: Size) -> Worth {
-  claim result.winning % grain(count) == 0 and 0 <= result.winning <= sure_win
+  claim result.points % grain(count) == 0 and 0 <= result.points <= max_points
 
   banking = @goal.worth(unbanked)
   if count == 0 { banking } else { max(banking, @rolling(count, lean, unbanked)) }
@@ -124,10 +121,7 @@ pub fn gain_from_rolling(turn: Turn, aim: Goal) -> Worth uses nothing {
   var search = Search { turn, goal: aim }
   rolling = search.rolling(turn.dice_left, turn.lean, turn.unbanked)
   banking = aim.worth(turn.unbanked)
-  Worth {
-    winning: rolling.winning - banking.winning,
-    applause: rolling.applause - banking.applause,
-  }
+  Worth { points: rolling.points - banking.points, applause: rolling.applause - banking.applause }
 }
 
 // What a turn is worth just after a move: the better of banking and rolling on for applause, and
@@ -150,21 +144,21 @@ pub fn chances(show: Game) -> Chances uses nothing {
 
   if show.is_openers_last_turn() { return opener.chances(show) }
 
-  banking = goal(show).worth(show.turn.unbanked).winning
-  rolling = banking + gain_from_rolling(show.turn, goal(show)).winning
-  Chances { rolling: certain / sure_win * rolling, banking: certain / sure_win * banking }
+  banking = goal(show).worth(show.turn.unbanked).points
+  rolling = banking + gain_from_rolling(show.turn, goal(show)).points
+  Chances { rolling: in_parts(rolling), banking: in_parts(banking) }
 }
 
 // The same, just after a move, for the better of banking and rolling any dice that are left.
-pub fn best_chance(show: Game) -> i128 uses nothing {
+pub fn best_chance(show: Game) -> Parts uses nothing {
   require show.gap() == 0
   claim if show.is_last_turn() and show.turn.unbanked >= show.deficit() { result > 0 }
 
   if show.is_openers_last_turn() { return opener.best_chance(show) }
 
-  banking = goal(show).worth(show.turn.unbanked).winning
-  gain = if show.turn.dice_left > 0 { gain_from_rolling(show.turn, goal(show)).winning } else { 0 }
-  certain / sure_win * (banking + max(gain, 0))
+  banking = goal(show).worth(show.turn.unbanked).points
+  gain = if show.turn.dice_left > 0 { gain_from_rolling(show.turn, goal(show)).points } else { 0 }
+  in_parts(banking + max(gain, 0))
 }
 
 // Whether holding on after the next roll would force the clown who goes second to meet, with no
@@ -180,7 +174,7 @@ pub fn rolling_only_loses(show: Game) -> Bool uses nothing {
   turn.clown != show.opener
     and 0 < show.gap() <= shortest_step <= 6
     and turn.unbanked < show.deficit()
-    and gain_from_rolling(turn, :beat(show.deficit())).winning == 0
+    and gain_from_rolling(turn, :beat(show.deficit())).points == 0
 }
 
 // What decides whether the clown who goes second can finish the show. Its lead counts the unbanked
@@ -229,7 +223,7 @@ pub fn should_roll(show: Game) -> Bool uses nothing {
   if show.is_openers_last_turn() { return opener.should_roll(show) }
   if must_roll_to_finish(show) { return true }
   if rolling_only_loses(show) { return false }
-  gain_from_rolling(show.turn, goal(show)) > Worth { winning: 0, applause: 0.0 }
+  gain_from_rolling(show.turn, goal(show)) > Worth { points: 0, applause: 0.0 }
 }
 
 // The highest chance of falling, in percent, that Bobo accepts for the sake of more applause.
@@ -269,8 +263,8 @@ pub fn dares_to_roll(show: Game, nerve: Nerve) -> Bool uses nothing {
   // Before the meeting, only a roll toward a sure win isn't for applause, and that one is safe.
   if show.gap() > 0 { return false }
 
-  winning = chances(show)
-  winning.rolling > winning.banking
+  chance = chances(show)
+  chance.rolling > chance.banking
 }
 
 data Plan { move: Move, worth: Worth }
@@ -296,7 +290,7 @@ fn best_plan(turn: Turn, aim: Goal, moves: [(Move, Feat)]) -> Plan? {
 // ahead, so it doesn't count a meeting move that rules that out.
 fn openers_move(show: Game, moves: [(Move, Feat)]) -> Move? {
   var search = Search { turn: show.turn, goal: :beat(show.deficit() + 1) }
-  hopeful = moves.filter(((move, feat)) => move.step < show.gap() or search.after(feat).winning > 0)
+  hopeful = moves.filter(((move, feat)) => move.step < show.gap() or search.after(feat).points > 0)
 
   plan = try best_plan(show.turn, :most_applause, if hopeful.is_empty() { moves } else { hopeful })
 
@@ -311,7 +305,7 @@ fn closers_move(show: Game, moves: [(Move, Feat)]) -> Move? {
   others = moves.filter(((move, _)) => not show.is_last_turn_after(move.step))
 
   ending = best_plan(show.turn, :beat(show.deficit()), endings)
-  if ending is some(plan) and plan.worth.winning == sure_win { return plan.move }
+  if ending is some(plan) and plan.worth.points == max_points { return plan.move }
 
   for (move, feat) in others.sorted_by(((_, feat)) => -feat.applause) {
     if Finish.of(show).after(move, feat).is_sure_win(show.turn) { return move }
@@ -319,7 +313,7 @@ fn closers_move(show: Game, moves: [(Move, Feat)]) -> Move? {
 
   // Otherwise end the show, unless that's a sure loss. In trials between computers, holding out for
   // a better chance than that won fewer shows.
-  if ending is some(plan) and plan.worth.winning > 0 { return plan.move }
+  if ending is some(plan) and plan.worth.points > 0 { return plan.move }
 
   (best_plan(show.turn, :most_applause, others) else ending)?.move
 }

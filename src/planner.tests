@@ -56,14 +56,14 @@ test "the search agrees with a plain one" {
 test "on the last turn, winning counts for more than applause" {
   risky = Turn { clown: :bobo, dice_left: 1, lean: 6, unbanked: 200 }
   expect gain_from_rolling(risky, :most_applause).applause < 0.0
-  expect gain_from_rolling(risky, :beat(210)).winning > 0
+  expect gain_from_rolling(risky, :beat(210)).points > 0
 
   // It can't be won, so keep the applause.
   expect gain_from_rolling(risky, :beat(900)) == gain_from_rolling(risky, :most_applause)
 
   tempting = Turn { clown: :bobo, dice_left: 4, lean: 5, unbanked: 50 }
   expect gain_from_rolling(tempting, :most_applause).applause > 0.0
-  expect gain_from_rolling(tempting, :beat(49)).winning < 0
+  expect gain_from_rolling(tempting, :beat(49)).points < 0
 }
 
 test "the computer plays for the gasp" {

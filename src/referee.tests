@@ -6,13 +6,13 @@ import ./balance { Move }
 import ./dice { Face }
 import ./game { Clown }
 import ./model { Model, Solver, ways }
-import ./opener { certain }
 import ./opener_model { Opener, OpenerSolver }
 import ./players { play_show }
 import ./printout { bracketed, notes_heading, numbers, story, whisper }
 import ./ruling { Ruling }
 import ./slip_model { Marker, Scene }
 import ./slips { Choice, Harm }
+import ./win_chance { certain }
 
 // The dice that follow a word such as "lean", in a move.
 fn job(line: Str, word: Str) -> List<Int> {

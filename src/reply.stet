@@ -4,21 +4,12 @@
 import ./balance { Stance }
 import ./dice { Pile }
 import ./game
-import ./odds { DiceCount, max_dice }
+import ./odds { DiceCount, max_dice, ways }
 import ./possible { Prospect, prospects }
+import ./win_chance { Points, max_points }
 
-// The ways that a roll of `count` dice, and all the turn's later rolls, can land.
-pub table ways(count: DiceCount) -> Size {
-  0 => 1
-  1 => 6
-  2 => 6 * 36
-  3 => 6 * 36 * 216
-  4 => 6 * 36 * 216 * 1296
-  5 => 6 * 36 * 216 * 1296 * 7776
-}
-
-// The rival's points with `count` dice to roll, by how far it's behind. A win is 2 points and a tie
-// is 1, and they're added up over all the ways, so nothing is rounded.
+// The rival's points with `count` dice to roll, by how far it's behind. They're added up over just
+// the ways that those dice and the later ones can land.
 data Table { count: DiceCount, points: List<Int> }
 
 fn Table.at(self, behind: Int) -> Int {
@@ -85,12 +76,12 @@ fn Reply.choosing(edit self, wobbles: [Size], lean: Size) -> Frozen<Table> {
   @tables.get_or_insert(key, Frozen.of(total))
 }
 
-// The rival's points over all `ways(5)`, once the opener has ended its turn with this lead, and has
+// The rival's chance of winning, once the opener has ended its turn with this lead, and has
 // passed these dice. It has to make its first roll, but banking nothing would never be better.
-pub fn Reply.points(edit self, passed: Pile, lead: Int) -> Int uses nothing {
+pub fn Reply.points(edit self, passed: Pile, lead: Int) -> Points uses nothing {
   // A rival who is ahead has won, and one who is level has at least a tie.
-  claim if lead < 0 { result == 2 * ways(max_dice) }
-  claim if lead == 0 { result >= ways(max_dice) }
+  claim if lead < 0 { result == max_points }
+  claim if lead == 0 { result >= max_points / 2 }
 
   if @by_pile.get(passed) is some(known) { return known.at(lead) }
 

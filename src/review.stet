@@ -2,14 +2,14 @@
 import ./game { Game, Landing }
 import ./narration
 import ./odds { Chance }
-import ./opener { certain }
 import ./planner
+import ./win_chance { Parts, certain }
 
 // What a roll meant for the result of the show. The lower its rank, the worse the choice. It's
 // :applause until the clowns have met, or are about to.
 table Stakes    | rank: Int {
-  sure_win      | 0
-  sure_tie      | 1
+  risks_a_win   | 0
+  risks_a_tie   | 1
   worse_chance  | 1
   another_turn  | 2
   applause      | 3
@@ -25,19 +25,20 @@ pub data Gamble {
   unbanked: Size,
   falling: Chance,
   stakes: Stakes,
-  winning: i128 = 0,  // once the clowns have met, what rolling adds to the chance of winning
-  gain: F64,          // the applause that rolling gains over banking, on average
+  winning: Parts = 0,  // once the clowns have met, what rolling adds to the chance of winning
+  gain: F64,           // the applause that rolling gains over banking, on average
   landing: Landing,
 } where not gain.is_nan()
 
 // Returns the stakes of the next roll, and what it adds to the chance of winning.
-fn judge(show: Game) -> (Stakes, i128) {
+fn judge(show: Game) -> (Stakes, Parts) {
   // Once the clowns have met, a roll is blamed just when it lowers the chance of winning, and is
   // praised just when it raises it.
   claim if show.gap() == 0 {
     chances = planner.chances(show)
     result.1 == chances.rolling - chances.banking and match result.0 {
-      :sure_win | :sure_tie | :worse_chance | :another_turn => chances.rolling < chances.banking
+      :risks_a_win | :risks_a_tie | :worse_chance | :another_turn =>
+        chances.rolling < chances.banking
       :applause => chances.rolling == chances.banking
       :only_hope | :better_chance => chances.rolling > chances.banking
     }
@@ -49,9 +50,9 @@ fn judge(show: Game) -> (Stakes, i128) {
   spec final_bank = show.standing(show.turn.clown).banked + show.turn.unbanked
   spec rivals_bank = show.standing(show.turn.clown.rival()).banked
   claim match result.0 {
-    :sure_win =>
+    :risks_a_win =>
       show.gap() == 0 and final_bank > rivals_bank and planner.chances(show).banking == certain
-    :sure_tie => show.is_last_turn() and final_bank == rivals_bank
+    :risks_a_tie => show.is_last_turn() and final_bank == rivals_bank
     :another_turn => show.turn.clown != show.opener and show.gap() > 0 and final_bank < rivals_bank
     :only_hope if show.is_last_turn() => final_bank <= rivals_bank
     :only_hope => show.gap() == 0 and planner.chances(show).banking == 0
@@ -70,9 +71,9 @@ fn judge(show: Game) -> (Stakes, i128) {
   } else if winning > 0 {
     if show.is_last_turn() or chances.banking == 0 { :only_hope } else { :better_chance }
   } else if chances.banking == certain {
-    :sure_win
+    :risks_a_win
   } else if show.is_last_turn() {
-    :sure_tie
+    :risks_a_tie
   } else {
     :worse_chance
   }
@@ -159,7 +160,7 @@ fn worst(gambles: [Gamble]) -> Gamble {
 }
 
 // The size of a change in the chance of winning.
-pub fn percentage_points(change: i128) -> Text {
+pub fn percentage_points(change: Parts) -> Text {
   tenths = (1000 * change.abs() + certain / 2) / certain
   amount = if tenths == 0 { "under 0.1" } else { "{tenths / 10}.{tenths % 10}" }
   "{amount} percentage points"
@@ -169,8 +170,8 @@ fn Gamble.verdict(self) -> Text {
   tenths = (10.0 * @gain).round().to_int() else panic("a turn's applause is small")
   amount = "{tenths.abs() / 10}.{tenths.abs() % 10} applause"
   match @stakes {
-    :sure_win => "Banking would have won you the show!"
-    :sure_tie => "Banking would have tied the show, and the odds were against doing better."
+    :risks_a_win => "Banking would have won you the show!"
+    :risks_a_tie => "Banking would have tied the show, and the odds were against doing better."
     :worse_chance => "Choosing to roll cut your chance of winning by {percentage_points(@winning)}."
     :another_turn => "Banking would have given you another turn. Holding on could only lose."
     :only_hope => "Banking couldn't have won the show, so you were right to try."

@@ -42,8 +42,8 @@ test "a gamble is judged by what was known before the roll" {
 }
 
 test "on the last turn, a gamble is judged by the result of the show" {
-  expect judge(last_turn(1, rolls: 2)).0 == :sure_win
-  expect judge(last_turn(4, rolls: 4)).0 == :sure_tie
+  expect judge(last_turn(1, rolls: 2)).0 == :risks_a_win
+  expect judge(last_turn(4, rolls: 4)).0 == :risks_a_tie
   expect judge(last_turn(2, rolls: 2)).0 == :only_hope  // It's a tie, but the odds are good.
   expect judge(last_turn(6, rolls: 4)).0 == :only_hope
 }
@@ -85,7 +85,7 @@ test "the boldest is the likeliest fall, and the worst is the worst choice" {
     """
 
   expect boldest([even_bet, greedy, unlucky]) == greedy
-  expect worst([greedy, Gamble { ..even_bet, stakes: :sure_win }]).stakes == :sure_win
+  expect worst([greedy, Gamble { ..even_bet, stakes: :risks_a_win }]).stakes == :risks_a_win
   expect worst([Gamble { ..greedy, stakes: :only_hope }, even_bet]) == even_bet
 }
 

@@ -1,9 +1,9 @@
 // A model of the rules for slips, written from their words. It's told the hint, and takes all its
 // numbers from the other models.
 import ./model { Model, Solver, ways }
-import ./opener { certain }
 import ./opener_model { Opener, OpenerSolver, all_points }
 import ./slips { Choice, Harm }
+import ./win_chance { certain }
 
 // What the player can see.
 pub data Scene { turn: Model, hand: List<Int>, passed: List<Int>, gap: Int, opens: Bool }

@@ -3,8 +3,9 @@
 import ./balance { Move }
 import ./commands
 import ./game { Game, Turn }
+import ./odds { ways }
 import ./planner
-import ./reply { ways }
+import ./win_chance { Parts }
 
 pub type Choice = assign(Move) | roll | bank
 
@@ -27,28 +28,25 @@ pub fn hint(show: Game) -> Choice {
   answer(planner.should_roll(show))
 }
 
-pub type Harm =
-  | lower_chance(parts: i128)  // of `opener.certain`
-  | sure_win_lost
-  | sure_loss
-  | applause(tenths: Size)
+pub type Harm = lower_chance(parts: Parts) | sure_win_lost | sure_loss | applause(tenths: Size)
 
 // `turn` is as it was before the choice.
 pub data Slip { round: Size, turn: Turn, chosen: Choice, better: Choice, harm: Harm }
 
-// An average over the rolls after a turn's first is a whole number of these parts. Going back to
-// that number removes the float's error, which could tip a tie or an exact half either way.
-fn in_parts(applause: F64) -> Int {
+// Turns an average back into a total, over all the ways that the rolls after a turn's first can
+// land. That's a whole number, so it removes the float's error, which could tip a tie or an exact
+// half.
+fn exact_total(applause: F64) -> Int {
   (applause * F64(ways(4))).round().to_int() else panic("a turn's applause is small")
 }
 
 // Returns none if this loss of applause rounds to less than 1.0.
 fn cost(applause: F64) -> Harm? {
-  tenths = (10 * in_parts(applause) + ways(4) / 2).floor_div(ways(4))
+  tenths = (10 * exact_total(applause) + ways(4) / 2).floor_div(ways(4))
   if tenths >= 10 { :applause(tenths) } else { none }
 }
 
-fn chance_lost(parts: i128) -> Harm? {
+fn chance_lost(parts: Parts) -> Harm? {
   if parts > 0 { :lower_chance(parts) } else { none }
 }
 
@@ -62,7 +60,7 @@ fn after(take show: Game, move: Move) -> Game {
 fn is_within_a_step(show: Game) -> Bool { show.gap() <= 6 }
 
 fn is_worth_rolling(turn: Turn) -> Bool {
-  turn.dice_left > 0 and in_parts(planner.gain_from_rolling(turn, :most_applause).applause) > 0
+  turn.dice_left > 0 and exact_total(planner.gain_from_rolling(turn, :most_applause).applause) > 0
 }
 
 // Compares the games that two moves lead to. The first rule that fits decides.
@@ -115,7 +113,7 @@ fn judge_answer(show: Game, will_roll: Bool) -> (Choice, Harm)? {
 }
 
 // The search's chance of winning after a choice, once the clowns have met.
-spec fn chance_left(show: Game, chosen: Choice) -> i128 {
+spec fn chance_left(show: Game, chosen: Choice) -> Parts {
   match chosen {
     :assign(move) => planner.best_chance(after(show, move))
     :roll => planner.chances(show).rolling
@@ -158,7 +156,7 @@ pub fn judge(show: Game, chosen: Choice) -> Slip? uses nothing {
         next = after(show, move)
         next.gap() > 6
           or next.turn.dice_left == 0
-          or in_parts(planner.gain_from_rolling(next.turn, :most_applause).applause) <= 0
+          or exact_total(planner.gain_from_rolling(next.turn, :most_applause).applause) <= 0
       }
     }
   }

@@ -94,7 +94,7 @@ test "the search finds a roll's exact chance of winning, with up to four dice" (
 
     // The search also counts the ways that a turn's first roll can land.
     gain = planner.gain_from_rolling(show.turn, :beat(exact.deficit))
-    expect gain.winning == 7776 * (rolling.0 - banking.0)
+    expect gain.points == 7776 * (rolling.0 - banking.0)
     expect (gain.applause - F64(rolling.1 - banking.1) / F64(ways)).abs() < 1e-9
   }
 }
