@@ -2,7 +2,7 @@
 import cli
 import io
 import ./cup { SeededCup }
-import ./planner { Nerve, full_nerve }
+import ./nerve { Nerve, full_nerve }
 import ./stage { Cup, Player }
 
 // A dice game for two clowns on a high wire: you, and Bobo the computer.

@@ -1,9 +1,9 @@
 // The ringmaster's notes on the player's slips.
 import ./dice
 import ./narration
-import ./planner { pip_worth }
 import ./review
 import ./slips { Slip }
+import ./turn_search { pip_worth }
 
 // How many of the slips that cost applause are told.
 const costliest_told = 3

@@ -3,6 +3,7 @@ import ./game { Game, Landing }
 import ./narration
 import ./odds { Chance }
 import ./planner
+import ./turn_search
 import ./win_chance { Parts, certain }
 
 // What a roll meant for the result of the show. The lower its rank, the worse the choice. It's
@@ -112,7 +113,7 @@ pub fn gamble(show: Game, landing: Landing) -> Gamble? {
     falling,
     stakes,
     winning,
-    gain: planner.gain_from_rolling(turn, :most_applause).applause,
+    gain: turn_search.gain_from_rolling(turn, :most_applause).applause,
     landing,
   }
 }

@@ -5,6 +5,7 @@ import ./commands
 import ./game { Game, Turn }
 import ./odds { ways }
 import ./planner
+import ./turn_search { applause_and_wobble, gain_from_rolling }
 import ./win_chance { Parts }
 
 pub type Choice = assign(Move) | roll | bank
@@ -60,7 +61,7 @@ fn after(take show: Game, move: Move) -> Game {
 fn is_within_a_step(show: Game) -> Bool { show.gap() <= 6 }
 
 fn is_worth_rolling(turn: Turn) -> Bool {
-  turn.dice_left > 0 and exact_total(planner.gain_from_rolling(turn, :most_applause).applause) > 0
+  turn.dice_left > 0 and exact_total(gain_from_rolling(turn, :most_applause).applause) > 0
 }
 
 // Compares the games that two moves lead to. The first rule that fits decides.
@@ -81,7 +82,7 @@ fn moves_harm(show: Game, yours: Game, hinted: Game) -> Harm? {
   if yours.gap() == 0 or hinted.gap() == 0 { return none }
   if is_within_a_step(hinted) and is_worth_rolling(hinted.turn) { return none }
 
-  cost(planner.applause_and_wobble(hinted.turn) - planner.applause_and_wobble(yours.turn))
+  cost(applause_and_wobble(hinted.turn) - applause_and_wobble(yours.turn))
 }
 
 // Returns the hint and what was lost, if the move is a slip.
@@ -108,7 +109,7 @@ fn judge_answer(show: Game, will_roll: Bool) -> (Choice, Harm)? {
   if planner.rolling_only_loses(show) { return (other, :sure_loss) }
   if other == :roll and is_within_a_step(show) { return none }
 
-  gain = planner.gain_from_rolling(show.turn, :most_applause).applause
+  gain = gain_from_rolling(show.turn, :most_applause).applause
   (other, try cost(if will_roll { -gain } else { gain }))
 }
 
@@ -156,7 +157,7 @@ pub fn judge(show: Game, chosen: Choice) -> Slip? uses nothing {
         next = after(show, move)
         next.gap() > 6
           or next.turn.dice_left == 0
-          or exact_total(planner.gain_from_rolling(next.turn, :most_applause).applause) <= 0
+          or exact_total(gain_from_rolling(next.turn, :most_applause).applause) <= 0
       }
     }
   }

@@ -4,10 +4,11 @@ import ./commands { Command }
 import ./dice { Face }
 import ./game { Clown, Game, Landing }
 import ./narration
+import ./nerve { Nerve, dares_to_roll, full_nerve }
 import ./notes
 import ./odds { Chance, DiceCount }
 import ./picture
-import ./planner { Nerve }
+import ./planner
 import ./review { Gamble }
 import ./slips { Choice, Slip }
 
@@ -178,10 +179,10 @@ fn will_roll(show: Game, nerve: Nerve, edit notebook: Notebook) -> Bool {
 
   // Bobo goes by its nerve, which has no part in your turn.
   claim if succeeds and show.turn.clown == :bobo and 0 < show.turn.dice_left < odds.max_dice {
-    result == planner.dares_to_roll(show, nerve)
+    result == dares_to_roll(show, nerve)
   }
 
-  claim if show.turn.clown == :you { planner.dares_to_roll never called }
+  claim if show.turn.clown == :you { dares_to_roll never called }
 
   // Each answer that you give is judged once, and nothing else is.
   claim slips.judge.calls.size
@@ -207,7 +208,7 @@ fn will_roll(show: Game, nerve: Nerve, edit notebook: Notebook) -> Bool {
       rolls
     }
     :bobo => {
-      rolls = is_first or planner.dares_to_roll(show, nerve)
+      rolls = is_first or dares_to_roll(show, nerve)
       Player.tell(narration.bobo_decides(turn, falling, rolls))
       rolls
     }
@@ -227,7 +228,7 @@ fn roll_dice(edit show: Game, edit gambles: List<Gamble>) -> Landing {
   }
 
   claim planner.should_roll never called and planner.choose_move never called
-  claim planner.dares_to_roll never called
+  claim dares_to_roll never called
 
   // Each of your rolls is weighed once, as the game stood before it and as it really landed.
   // None of Bobo's is.
@@ -271,7 +272,7 @@ fn play_turn(edit show: Game, nerve: Nerve, edit gambles: List<Gamble>, edit not
   show.bank()
 }
 
-pub fn perform(opener: Clown, is_coaching: Bool = false, nerve: Nerve = planner.full_nerve) {
+pub fn perform(opener: Clown, is_coaching: Bool = false, nerve: Nerve = full_nerve) {
   // No roll exists until a clown has chosen to make it.
   claim never uses Cup except [roll_dice]
   claim before roll_dice(rolling) {
@@ -285,7 +286,7 @@ pub fn perform(opener: Clown, is_coaching: Bool = false, nerve: Nerve = planner.
 
   // Bobo has the same nerve all through the show, and it's only consulted about rolling.
   claim before will_roll(_, given) { given == nerve }
-  claim never uses planner.dares_to_roll except [will_roll]
+  claim never uses dares_to_roll except [will_roll]
 
   // The show goes on until it's over, unless you leave.
   claim before narration.ending(ended) { ended.is_over or play_turn failed _ }

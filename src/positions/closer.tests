@@ -4,6 +4,7 @@ import random
 import ../game { Clown, Game }
 import ../model { Solver, ways }
 import ../planner
+import ../turn_search
 import ./drawn { draw_dice, draw_ending }
 import ./staged { model_of, perform, quick_turn, stroll }
 
@@ -93,7 +94,7 @@ test "the search finds a roll's exact chance of winning, with up to four dice" (
     expect planner.should_roll(show) == (rolling > banking)
 
     // The search also counts the ways that a turn's first roll can land.
-    gain = planner.gain_from_rolling(show.turn, :beat(exact.deficit))
+    gain = turn_search.gain_from_rolling(show.turn, :beat(exact.deficit))
     expect gain.points == 7776 * (rolling.0 - banking.0)
     expect (gain.applause - F64(rolling.1 - banking.1) / F64(ways)).abs() < 1e-9
   }

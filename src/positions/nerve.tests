@@ -2,6 +2,7 @@
 import random
 import ../game { Clown, Game }
 import ../model
+import ../nerve { dares_to_roll }
 import ../opener_model { OpenerSolver }
 import ../planner
 import ./drawn { draw_ending, draw_openers_finish }
@@ -30,7 +31,7 @@ fn check_nerve(show: Game) -> Purpose? {
   rolls = planner.should_roll(show)
   for nerve in Set.of([0, percent, min(percent + 1, 100), 100]) {
     is_allowed = 100 * falls <= nerve * 6.pow(count)
-    expect planner.dares_to_roll(show, nerve) == (rolls and (is_to_win or is_allowed))
+    expect dares_to_roll(show, nerve) == (rolls and (is_to_win or is_allowed))
   }
 
   if not rolls or falls == 0 { return none }
@@ -78,5 +79,5 @@ test "a chance of just the nerve is allowed" {
   for _ in 0..3 { perform(edit show, 1) }
 
   // The last die falls on a 1, 2 or 3.
-  expect planner.dares_to_roll(show, 50) and not planner.dares_to_roll(show, 49)
+  expect dares_to_roll(show, 50) and not dares_to_roll(show, 49)
 }

@@ -3,15 +3,16 @@ import random
 import ../dice { Face }
 import ../game { Game }
 import ../model { Solver }
+import ../nerve { Nerve, dares_to_roll }
 import ../planner
 import ./drawn { draw_close_finish }
 import ./staged { model_of, perform, quick_turn, stroll, widen_lead }
 
 // Plays the rest of the turn as Bobo would, and every die that's still to come shows 1.
-fn Game.finish_with_ones(edit self, nerve: planner.Nerve) {
+fn Game.finish_with_ones(edit self, nerve: Nerve) {
   loop {
     if not @turn.hand.is_empty() { _ = @play(planner.choose_move(self)) }
-    if @turn.dice_left == 0 or not planner.dares_to_roll(self, nerve) { break }
+    if @turn.dice_left == 0 or not dares_to_roll(self, nerve) { break }
     if @roll(List.filled(@turn.dice_left, 1)) == :fell { return }
   }
 
@@ -42,7 +43,7 @@ fn check_sure_win(edit rng: random.Rng, take show: Game) {
     if show.turn.dice_left == 0 { break }
 
     // With no nerve at all, Bobo may stop sooner, but only once it has won.
-    if not planner.dares_to_roll(show, nerve: 0) {
+    if not dares_to_roll(show, nerve: 0) {
       expect show.gap() == 0 and show.turn.unbanked > show.deficit()
     }
 
@@ -76,7 +77,7 @@ test "a sure win that's several safe rolls away isn't given up for applause" {
 test "a safe roll that wins the show is made, even if it earns nothing" {
   var show = bobo_just_ahead(gap: 5)
   for _ in 0..4 { perform(edit show, 1) }
-  expect planner.should_roll(show) and planner.dares_to_roll(show, nerve: 0)
+  expect planner.should_roll(show) and dares_to_roll(show, nerve: 0)
 }
 
 test "a sure win is never given up, by a move or by a choice to roll or bank" (seed: Int) {
