@@ -1,5 +1,5 @@
 // The play of an opener who has met, or is meeting. The rival's reply depends on the wobble as well
-// as the lead, so unlike the planner's search, this one follows which dice are passed.
+// as the lead, so unlike the search of one turn, this one follows which dice are passed.
 import ./balance { Feat, Move, Stance }
 import ./dice { Face, Pile }
 import ./game { Game }

@@ -1,15 +1,56 @@
-// The computer's play. It looks through every way that the rest of the turn could go, and takes the
-// choice that's best on average. Its entry points use no port, so they can't reach the real dice.
-import ./balance { Feat, Move, Stance }
-import ./game { Game, Turn }
-import ./odds { DiceCount }
+// Says which search decides each of Bobo's choices, and each hint. That depends on the clown's
+// seat, and on whether the clowns have met. Nothing here uses a port, so no search can reach the
+// real dice.
+import ./approach
+import ./balance { Feat, Move }
+import ./closer
+import ./game { Game }
+import ./odds { max_dice }
 import ./opener
-import ./possible { distinct_rolls, safe_moves }
-import ./turn_search { Goal, Search, Worth, best_plan, gain_from_rolling }
-import ./win_chance { Chances, Parts, max_points, certain, in_parts }
+import ./possible { safe_moves }
+import ./turn_search
+import ./win_chance { Chances, Parts, certain }
 
-fn goal(show: Game) -> Goal {
-  if show.is_last_turn() { :beat(show.deficit()) } else { :most_applause }
+// The closer is the clown who goes second, and so has the last turn.
+type Seat = opener | closer
+type Distance = apart | met
+
+fn seat(show: Game) -> Seat {
+  if show.turn.clown == show.opener { :opener } else { :closer }
+}
+
+fn distance(show: Game) -> Distance {
+  if show.gap() > 0 { :apart } else { :met }
+}
+
+pub fn should_roll(show: Game) -> Bool uses nothing {
+  match (seat(show), distance(show)) {
+    (:opener, :apart) => turn_search.should_roll(show.turn, :most_applause)
+    (:closer, :apart) => approach.closer_should_roll(show)
+    (:opener, :met) => opener.should_roll(show)
+    (:closer, :met) => closer.should_roll(show)
+  }
+}
+
+// Chooses jobs for the dice in hand.
+pub fn choose_move(show: Game) -> Move uses nothing {
+  moves = safe_moves(show.turn.stance(), show.turn.hand)
+  best = match (seat(show), distance(show)) {
+    (:opener, :apart) => approach_or_meet(show, moves)
+    (:closer, :apart) => approach.closers_move(show, moves)
+    (:opener, :met) => opener.best_move(show, moves)
+    (:closer, :met) => closer.best_move(show, moves)
+  }
+
+  best else panic("dice that don't make a clown fall always allow a move")
+}
+
+// The one choice that two searches share. Applause and wobble decide whether an opener meets, and
+// its chance of winning decides how. With five dice, that second search would take too long.
+fn approach_or_meet(show: Game, moves: [(Move, Feat)]) -> Move? {
+  move = try approach.openers_move(show, moves)
+  if move.step < show.gap() or show.turn.dice_left == max_dice { return move }
+  opener.best_move(show, moves.filter(((other, _)) => other.step >= show.gap()))
 }
 
 // The chances of winning for either clown, once they have met.
@@ -22,11 +63,10 @@ pub fn chances(show: Game) -> Chances uses nothing {
     result.rolling <= certain and 2 * result.banking == certain * (lead.sign() + 1)
   }
 
-  if show.is_openers_last_turn() { return opener.chances(show) }
-
-  banking = goal(show).worth(show.turn.unbanked).points
-  rolling = banking + gain_from_rolling(show.turn, goal(show)).points
-  Chances { rolling: in_parts(rolling), banking: in_parts(banking) }
+  match seat(show) {
+    :opener => opener.chances(show)
+    :closer => closer.chances(show)
+  }
 }
 
 // The same, just after a move, for the better of banking and rolling any dice that are left.
@@ -34,120 +74,8 @@ pub fn best_chance(show: Game) -> Parts uses nothing {
   require show.gap() == 0
   claim if show.is_last_turn() and show.turn.unbanked >= show.deficit() { result > 0 }
 
-  if show.is_openers_last_turn() { return opener.best_chance(show) }
-
-  banking = goal(show).worth(show.turn.unbanked).points
-  gain = if show.turn.dice_left > 0 { gain_from_rolling(show.turn, goal(show)).points } else { 0 }
-  in_parts(banking + max(gain, 0))
-}
-
-// Whether holding on after the next roll would force the clown who goes second to meet, with no
-// chance to win or tie. Banking would bring another turn.
-pub fn rolling_only_loses(show: Game) -> Bool uses nothing {
-  claim if result {
-    show.turn.clown != show.opener and show.gap() > 0 and show.turn.unbanked < show.deficit()
+  match seat(show) {
+    :opener => opener.best_chance(show)
+    :closer => closer.best_chance(show)
   }
-
-  // The shortest step that could hold is one with sixes on all the other dice, to flail with.
-  turn = show.turn
-  shortest_step = max(1, turn.stance().pull() - 6 * (turn.dice_left - 1))
-  turn.clown != show.opener
-    and 0 < show.gap() <= shortest_step <= 6
-    and turn.unbanked < show.deficit()
-    and gain_from_rolling(turn, :beat(show.deficit())).points == 0
-}
-
-// What decides whether the clown who goes second can finish the show. Its lead counts the unbanked
-// applause.
-data Finish { count: DiceCount, lean: Size, lead: Int, gap: Size }
-
-fn Finish.of(show: Game) -> Finish {
-  turn = show.turn
-  Finish {
-    count: turn.dice_left,
-    lean: turn.lean,
-    lead: turn.unbanked - show.deficit(),
-    gap: show.gap(),
-  }
-}
-
-fn Finish.after(self, move: Move, feat: Feat) -> Finish {
-  Finish {
-    count: @count - 1,
-    lean: feat.lean,
-    lead: @lead + feat.applause,
-    gap: max(@gap - move.step, 0),
-  }
-}
-
-// Whether the clown can meet and bank a lead in this turn, whatever the dice do.
-fn Finish.is_sure_win(self, turn: Turn) -> Bool {
-  if @gap == 0 and @lead > 0 { return true }
-  if @count == 0 or @gap > @count { return false }  // Every step could be a 1.
-
-  stance = Stance { lean: @lean, wobble: turn.wobble(@count) }
-  distinct_rolls(@count).all((roll, _) => {
-    safe_moves(stance, roll).any(((move, feat)) => @after(move, feat).is_sure_win(turn))
-  })
-}
-
-// Whether the clown goes second and, just after a move, can be sure to win in this turn.
-pub fn has_sure_win(show: Game) -> Bool uses nothing {
-  show.turn.clown != show.opener and Finish.of(show).is_sure_win(show.turn)
-}
-
-// Whether banking would start another round, when rolling is sure to win this one.
-fn must_roll_to_finish(show: Game) -> Bool { show.gap() > 0 and has_sure_win(show) }
-
-pub fn should_roll(show: Game) -> Bool uses nothing {
-  if show.is_openers_last_turn() { return opener.should_roll(show) }
-  if must_roll_to_finish(show) { return true }
-  if rolling_only_loses(show) { return false }
-  gain_from_rolling(show.turn, goal(show)) > Worth { points: 0, applause: 0.0 }
-}
-
-// Applause and wobble decide whether the opener meets. But it can't win without ending the turn
-// ahead, so it doesn't count a meeting move that rules that out.
-fn openers_move(show: Game, moves: [(Move, Feat)]) -> Move? {
-  var search = Search(show.turn, :beat(show.deficit() + 1))
-  hopeful = moves.filter(((move, feat)) => move.step < show.gap() or search.after(feat).points > 0)
-
-  plan = try best_plan(show.turn, :most_applause, if hopeful.is_empty() { moves } else { hopeful })
-
-  // If it meets, it does so to win. With five dice, that search would take too long.
-  if plan.move.step < show.gap() or show.turn.dice_left == odds.max_dice { return plan.move }
-  opener.best_move(show, moves.filter(((move, _)) => move.step >= show.gap()))
-}
-
-// The clown who goes second ends the show by meeting, and then plays to win.
-fn closers_move(show: Game, moves: [(Move, Feat)]) -> Move? {
-  endings = moves.filter(((move, _)) => show.is_last_turn_after(move.step))
-  others = moves.filter(((move, _)) => not show.is_last_turn_after(move.step))
-
-  ending = best_plan(show.turn, :beat(show.deficit()), endings)
-  if ending is some(plan) and plan.worth.points == max_points { return plan.move }
-
-  for (move, feat) in others.sorted_by(((_, feat)) => -feat.applause) {
-    if Finish.of(show).after(move, feat).is_sure_win(show.turn) { return move }
-  }
-
-  // Otherwise end the show, unless that's a sure loss. In trials between computers, holding out for
-  // a better chance than that won fewer shows.
-  if ending is some(plan) and plan.worth.points > 0 { return plan.move }
-
-  (best_plan(show.turn, :most_applause, others) else ending)?.move
-}
-
-// Chooses jobs for the dice in hand.
-pub fn choose_move(show: Game) -> Move uses nothing {
-  moves = safe_moves(show.turn.stance(), show.turn.hand)
-  best = if show.is_openers_last_turn() {
-    opener.best_move(show, moves)
-  } else if show.turn.clown == show.opener {
-    openers_move(show, moves)
-  } else {
-    closers_move(show, moves)
-  }
-
-  best else panic("dice that don't make a clown fall always allow a move")
 }

@@ -1,4 +1,5 @@
 // The closing review of the player's gambles.
+import ./approach
 import ./game { Game, Landing }
 import ./narration
 import ./odds { Chance }
@@ -62,7 +63,7 @@ fn judge(show: Game) -> (Stakes, Parts) {
   }
 
   if show.gap() > 0 {
-    return (if planner.rolling_only_loses(show) { :another_turn } else { :applause }, 0)
+    return (if approach.rolling_only_loses(show) { :another_turn } else { :applause }, 0)
   }
 
   chances = planner.chances(show)

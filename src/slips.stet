@@ -1,5 +1,6 @@
 // Compares a choice with the hint. It's given only the game as it stood before the choice, and uses
 // no port, so it can't know what the dice did next.
+import ./approach
 import ./balance { Move }
 import ./commands
 import ./game { Game, Turn }
@@ -72,8 +73,8 @@ fn moves_harm(show: Game, yours: Game, hinted: Game) -> Harm? {
     return chance_lost(planner.best_chance(hinted) - planner.best_chance(yours))
   }
 
-  if planner.has_sure_win(hinted) {
-    return if planner.has_sure_win(yours) { none } else { :sure_win_lost }
+  if approach.has_sure_win(hinted) {
+    return if approach.has_sure_win(yours) { none } else { :sure_win_lost }
   }
 
   if yours.is_last_turn() and planner.best_chance(yours) == 0 { return :sure_loss }
@@ -105,8 +106,8 @@ fn judge_answer(show: Game, will_roll: Bool) -> (Choice, Harm)? {
   }
 
   if will_roll == planner.should_roll(show) { return none }
-  if planner.has_sure_win(show) { return (other, :sure_win_lost) }
-  if planner.rolling_only_loses(show) { return (other, :sure_loss) }
+  if approach.has_sure_win(show) { return (other, :sure_win_lost) }
+  if approach.rolling_only_loses(show) { return (other, :sure_loss) }
   if other == :roll and is_within_a_step(show) { return none }
 
   gain = gain_from_rolling(show.turn, :most_applause).applause

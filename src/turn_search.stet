@@ -122,6 +122,10 @@ pub fn gain_from_rolling(turn: Turn, goal: Goal) -> Worth uses nothing {
   Worth { points: rolling.points - banking.points, applause: rolling.applause - banking.applause }
 }
 
+pub fn should_roll(turn: Turn, goal: Goal) -> Bool uses nothing {
+  gain_from_rolling(turn, goal) > Worth { points: 0, applause: 0.0 }
+}
+
 // What a turn is worth just after a move: the better of banking and rolling on for applause, and
 // the wobble that it has passed.
 pub fn applause_and_wobble(turn: Turn) -> F64 uses nothing {
