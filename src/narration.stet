@@ -3,7 +3,8 @@ import ./balance { Feat, Move, Refusal }
 import ./commands
 import ./dice { Face }
 import ./game { Clown, Game, Turn }
-import ./odds { Chance, DiceCount }
+import ./odds { Chance }
+import ./wording { chance, dice_count }
 
 pub const rules = """
   You and Bobo walk toward each other on one wire. When you have met, the show
@@ -39,20 +40,6 @@ fn whose(clown: Clown) -> Str {
     :you => "your"
     :bobo => "Bobo's"
   }
-}
-
-pub fn dice_count(count: DiceCount) -> Text { count.with_noun("die", "dice") }
-
-// The exact fraction, with a rough percentage where that helps.
-pub fn chance(exact: Chance) -> Text {
-  if exact.denominator == 1 {
-    return if exact.numerator == 0 { "0 (safe)" } else { "1 (certain)" }
-  }
-
-  percent = 100.0 * F64(exact.numerator) / F64(exact.denominator)
-  if percent < 1.0 { return "{exact} (under 1%)" }
-  if percent > 99.0 { return "{exact} (over 99%)" }
-  "{exact} (about {percent.to_fixed(0)}%)"
 }
 
 pub fn score(show: Game) -> Text {

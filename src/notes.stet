@@ -1,24 +1,21 @@
 // The ringmaster's notes on the player's slips.
 import ./dice
-import ./narration
-import ./review
 import ./slips { Slip }
 import ./turn_search { pip_worth }
+import ./wording { dice_count, one_decimal, percentage_points }
 
 // How many of the slips that cost applause are told.
 const costliest_told = 3
 
-fn one_decimal(tenths: Size) -> Text { "{tenths / 10}.{tenths % 10}" }
-
-// The applause that the slip gave away, in tenths. It's none for one that's about winning.
-fn cost(slip: Slip) -> Size? {
+// The applause that the slip gave away. It's none for one that's about winning.
+fn cost_in_tenths(slip: Slip) -> Size? {
   if slip.harm is :applause(tenths) { tenths } else { none }
 }
 
 fn situation(slip: Slip) -> Text {
   turn = slip.turn
   rolled = if turn.hand.is_empty() {
-    narration.dice_count(turn.dice_left)
+    dice_count(turn.dice_left)
   } else {
     "[{dice.spaced(turn.hand)}]"
   }
@@ -30,7 +27,7 @@ fn situation(slip: Slip) -> Text {
 // Two lines: what would have been better, and what the slip cost.
 pub fn lesson(slip: Slip) -> Text {
   verdict = match slip.harm {
-    :lower_chance(parts) => "That cut your chance of winning by {review.percentage_points(parts)}."
+    :lower_chance(parts) => "That cut your chance of winning by {percentage_points(parts)}."
     :sure_win_lost => "That gave up a sure win."
     :sure_loss => "That was heading for a sure loss."
     :applause(tenths) if slip.chosen is :assign(_) => "That cost {one_decimal(tenths)} applause on average, counting {pip_worth} for each pip passed."
@@ -43,7 +40,7 @@ pub fn lesson(slip: Slip) -> Text {
 fn totals(made: [Slip]) -> Text {
   var moves = 0, banking = 0, rolling = 0
   for slip in made {
-    tenths = cost(slip) else continue
+    tenths = cost_in_tenths(slip) else continue
     match slip.chosen {
       :assign(_) => moves += tenths
       :bank => banking += tenths
@@ -58,9 +55,9 @@ fn totals(made: [Slip]) -> Text {
 // Every slip that's about winning is told, and the costliest of the others. Of equal costs, the
 // earlier comes first.
 fn is_told(made: [Slip], at: Size) -> Bool {
-  tenths = cost(made[at]) else return true
-  earlier = made[..at].count(other => cost(other) is some(more) and more >= tenths)
-  later = made[at + 1..].count(other => cost(other) is some(more) and more > tenths)
+  tenths = cost_in_tenths(made[at]) else return true
+  earlier = made[..at].count(other => cost_in_tenths(other) is some(more) and more >= tenths)
+  later = made[at + 1..].count(other => cost_in_tenths(other) is some(more) and more > tenths)
   earlier + later < costliest_told
 }
 
@@ -70,7 +67,7 @@ pub fn report(judged: [Slip?]) -> Text {
   made = judged.filter_map(slip => slip)
   var text = "The ringmaster's notes: {made.size.with_noun("slip", "slips")}"
     + " in {judged.size.with_noun("choice", "choices")}."
-  if made.any(slip => cost(slip) is not none) { text.add("\n{totals(made)}") }
+  if made.any(slip => cost_in_tenths(slip) is not none) { text.add("\n{totals(made)}") }
 
   for at, slip in made {
     if is_told(made, at) { text.add("\n\n{situation(slip)}\n{lesson(slip)}") }

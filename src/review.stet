@@ -1,11 +1,11 @@
 // The closing review of the player's gambles.
 import ./approach
 import ./game { Game, Landing }
-import ./narration
 import ./odds { Chance }
 import ./planner
 import ./turn_search
 import ./win_chance { Parts, certain }
+import ./wording { one_decimal, percentage_points }
 
 // What a roll meant for the result of the show. The lower its rank, the worse the choice. It's
 // :applause until the clowns have met, or are about to.
@@ -33,7 +33,7 @@ pub data Gamble {
 } where not gain.is_nan()
 
 // Returns the stakes of the next roll, and what it adds to the chance of winning.
-fn judge(show: Game) -> (Stakes, Parts) {
+fn stakes_of(show: Game) -> (Stakes, Parts) {
   // Once the clowns have met, a roll is blamed just when it lowers the chance of winning, and is
   // praised just when it raises it.
   claim if show.gap() == 0 {
@@ -97,7 +97,7 @@ pub fn gamble(show: Game, landing: Landing) -> Gamble? {
       and taken.pull == pull
       and taken.unbanked == show.turn.unbanked
       and taken.landing == landing
-      and (taken.stakes, taken.winning) == judge(show)
+      and (taken.stakes, taken.winning) == stakes_of(show)
       and taken.falling.is_of_falling(pull, count)
   }
 
@@ -105,7 +105,7 @@ pub fn gamble(show: Game, landing: Landing) -> Gamble? {
   falling = odds.chance_of_falling(turn.stance(), turn.dice_left)
   if turn.unbanked == 0 or falling.numerator == 0 { return none }
 
-  (stakes, winning) = judge(show)
+  (stakes, winning) = stakes_of(show)
   Gamble {
     round: show.round,
     dice: turn.dice_left,
@@ -161,16 +161,9 @@ fn worst(gambles: [Gamble]) -> Gamble {
     else panic("there is a gamble")
 }
 
-// The size of a change in the chance of winning.
-pub fn percentage_points(change: Parts) -> Text {
-  tenths = (1000 * change.abs() + certain / 2) / certain
-  amount = if tenths == 0 { "under 0.1" } else { "{tenths / 10}.{tenths % 10}" }
-  "{amount} percentage points"
-}
-
 fn Gamble.verdict(self) -> Text {
   tenths = (10.0 * @gain).round().to_int() else panic("a turn's applause is small")
-  amount = "{tenths.abs() / 10}.{tenths.abs() % 10} applause"
+  amount = "{one_decimal(tenths.abs())} applause"
   match @stakes {
     :risks_a_win => "Banking would have won you the show!"
     :risks_a_tie => "Banking would have tied the show, and the odds were against doing better."
@@ -191,9 +184,9 @@ fn Gamble.story(self) -> Text {
     :fell => "You fell."
   }
 
-  "  In round {@round} you risked {@unbanked} applause on {narration.dice_count(@dice)}"
+  "  In round {@round} you risked {@unbanked} applause on {wording.dice_count(@dice)}"
     + " against a pull of {@pull}.\n"
-    + "  Your chance of falling was {narration.chance(@falling)}. {outcome}\n  {@verdict()}"
+    + "  Your chance of falling was {wording.chance(@falling)}. {outcome}\n  {@verdict()}"
 }
 
 pub fn report(gambles: [Gamble]) -> Text {

@@ -42,10 +42,10 @@ test "a gamble is judged by what was known before the roll" {
 }
 
 test "on the last turn, a gamble is judged by the result of the show" {
-  expect judge(last_turn(1, rolls: 2)).0 == :risks_a_win
-  expect judge(last_turn(4, rolls: 4)).0 == :risks_a_tie
-  expect judge(last_turn(2, rolls: 2)).0 == :only_hope  // It's a tie, but the odds are good.
-  expect judge(last_turn(6, rolls: 4)).0 == :only_hope
+  expect stakes_of(last_turn(1, rolls: 2)).0 == :risks_a_win
+  expect stakes_of(last_turn(4, rolls: 4)).0 == :risks_a_tie
+  expect stakes_of(last_turn(2, rolls: 2)).0 == :only_hope  // It's a tie, but the odds are good.
+  expect stakes_of(last_turn(6, rolls: 4)).0 == :only_hope
 }
 
 test "the verdict says what banking would have done" {
@@ -63,7 +63,7 @@ test "a roll that's as likely to lose a tie as to win is judged by its applause"
   perform(edit show, 3, [4])
   for _ in 0..3 { perform(edit show, 1) }
   expect show.turn.unbanked == show.deficit()
-  expect judge(show).0 == :applause
+  expect stakes_of(show).0 == :applause
 }
 
 test "the boldest is the likeliest fall, and the worst is the worst choice" {
@@ -103,13 +103,4 @@ test "of two gambles whose gains print alike, the worse is the worst" {
 test "a show with one gamble, or none" {
   expect report([even_bet]).contains("Your boldest gamble was also your worst:")
   expect report([]).starts_with("You took no gambles.")
-}
-
-test "a change in the chance of winning is rounded to the nearest tenth of a point" {
-  half_a_tenth = certain / 2000
-  expect percentage_points(1) == "under 0.1 percentage points"
-  expect percentage_points(1 - half_a_tenth) == "under 0.1 percentage points"
-  expect percentage_points(half_a_tenth + 1) == "0.1 percentage points"
-  expect percentage_points(-certain / 16) == "6.3 percentage points"
-  expect percentage_points(certain - 1) == "100.0 percentage points"
 }

@@ -43,7 +43,7 @@ fn exact_total(applause: F64) -> Int {
 }
 
 // Returns none if this loss of applause rounds to less than 1.0.
-fn cost(applause: F64) -> Harm? {
+fn applause_lost(applause: F64) -> Harm? {
   tenths = (10 * exact_total(applause) + ways(4) / 2).floor_div(ways(4))
   if tenths >= 10 { :applause(tenths) } else { none }
 }
@@ -83,7 +83,7 @@ fn moves_harm(show: Game, yours: Game, hinted: Game) -> Harm? {
   if yours.gap() == 0 or hinted.gap() == 0 { return none }
   if is_within_a_step(hinted) and is_worth_rolling(hinted.turn) { return none }
 
-  cost(applause_and_wobble(hinted.turn) - applause_and_wobble(yours.turn))
+  applause_lost(applause_and_wobble(hinted.turn) - applause_and_wobble(yours.turn))
 }
 
 // Returns the hint and what was lost, if the move is a slip.
@@ -111,7 +111,7 @@ fn judge_answer(show: Game, will_roll: Bool) -> (Choice, Harm)? {
   if other == :roll and is_within_a_step(show) { return none }
 
   gain = gain_from_rolling(show.turn, :most_applause).applause
-  (other, try cost(if will_roll { -gain } else { gain }))
+  (other, try applause_lost(if will_roll { -gain } else { gain }))
 }
 
 // The search's chance of winning after a choice, once the clowns have met.

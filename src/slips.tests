@@ -1,13 +1,13 @@
 import ./positions/staged { first_turn }
 
 test "a cost is rounded to a tenth, and is a slip from 1.0" {
-  expect cost(0.0) is none and cost(-33.0) is none
-  expect cost(205.0 / 216.0) is none           // 0.949
-  expect cost(206.0 / 216.0) == :applause(10)  // 0.954
+  expect applause_lost(0.0) is none and applause_lost(-33.0) is none
+  expect applause_lost(205.0 / 216.0) is none           // 0.949
+  expect applause_lost(206.0 / 216.0) == :applause(10)  // 0.954
 }
 
 test "an exact half rounds up, whichever way the float's error lies" {
-  expect cost(1.25 + each(-1e-12, 0.0, 1e-12)) == :applause(13)
+  expect applause_lost(1.25 + each(-1e-12, 0.0, 1e-12)) == :applause(13)
 }
 
 test "the last die's cost, by hand" {

@@ -20,7 +20,7 @@ pub port Cup {
 pub port Player {
   tell(text: Str)
 
-  // Returns none when the input has ended.
+  // Waits for the next line, and returns `ended` if there are no more.
   listen() within forever -> line(Text) | ended
 }
 

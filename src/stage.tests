@@ -119,14 +119,3 @@ test "a hint says what to type, and plays nothing" {
   expect heard.contains("> hint\nThe ringmaster whispers: step 5 lean 4 3 flail 2\n> s5 l43 f2")
   expect heard.contains("> h\nThe ringmaster whispers: roll\n\n=== You climb down early")
 }
-
-test "only a chance of exactly 0 or 1 is called safe or certain" {
-  (numerator, denominator, words) = each(
-    (0, 1, "0 (safe)"),
-    (1, 7776, "1/7776 (under 1%)"),
-    (7, 72, "7/72 (about 10%)"),
-    (215, 216, "215/216 (over 99%)"),
-    (1, 1, "1 (certain)"),
-  )
-  expect narration.chance(Chance { numerator, denominator }) == words
-}
